@@ -1,0 +1,60 @@
+// Spills a heap of sugar from a seed: steep pitches that are ready to slide, with shelves between
+// them where the slides come to rest.
+import math { tau }
+import random { Rng }
+import ./slope { Slope, allowed_step, cell_count, length, width }
+
+// The grains that each row stands above the next.
+const shelf_step = 2.0
+const pitch_step = 5.6
+
+// The height of each row, from the table's edge up. The lowest stretch is a pitch, so that slides
+// reach the edge.
+fn profile(edit rng: Rng, rows: Size) -> List<F64> {
+  var heights = List<F64>(), height = 0.0
+  while heights.size < rows {
+    for (step, stretch) in [(pitch_step, rng.between(20, 28)), (shelf_step, rng.between(9, 14))] {
+      for _ in 0..stretch {
+        height += step
+        heights.push(height)
+      }
+    }
+  }
+
+  heights
+}
+
+pub fn spill(edit rng: Rng) -> Slope {
+  heights = profile(edit rng, length)
+  phase = rng.float() * tau
+  var piles = List.filled(cell_count, Size(0))
+  for row in reverse 0..length {
+    for column in 0..width {
+      swell = 2.0 * (F64(column) / 3.5 + phase).sin() * (F64(row) / 9.0).sin()
+      grit = 2.0 * rng.float() - 1.0
+      wanted = (heights[length - 1 - row] + swell + grit).round()
+      piles[row * width + column] = wanted.to_int_clamped(0, tallest_standing(piles, column, row))
+    }
+  }
+
+  Slope.new(piles)
+}
+
+// The tallest pile that can stand there without toppling onto the row below.
+fn tallest_standing(piles: [Size], column: Int, row: Int) -> Size {
+  if row == length - 1 { return allowed_step }
+  below = (row + 1) * width
+  neighbors = piles[below + max(column - 1, 0)..below + min(column + 2, width)]
+  (neighbors.min() else panic("every cell has one below it")) + allowed_step
+}
+
+test "a heap is at rest until someone skis on it" (seed: u32) {
+  var rng = random.new(seed)
+  expect spill(edit rng).is_at_rest()
+}
+
+test "a seed always spills the same heap, and another seed doesn't" {
+  var first = random.new(1), again = random.new(1), other = random.new(2)
+  piles = spill(edit first).piles
+  expect piles == spill(edit again).piles and piles != spill(edit other).piles
+}
