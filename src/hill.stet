@@ -1,0 +1,71 @@
+// All that the heats share: the sugar, the gates, and the marks that skis and slides have left.
+import random { Rng }
+import ./gates { Gate }
+import ./heap
+import ./skier { Heading, Skier, Steer }
+import ./slope { Cell, Slope, cell_count }
+
+// A cell that has just toppled is `sliding`, and after one more step it's `settling`.
+pub type Mark = bare | track(Heading) | sliding | settling
+
+// A slide carries a skier once this many of the nine cells at and behind the skis are moving.
+const cells_to_carry = 3
+
+type Marks = List<Mark> where it.size == cell_count
+
+pub type Hill { pub readonly slope: Slope, pub readonly gates: List<Gate>, marks: Marks }
+  claim every method {
+    @slope.spilled == old @slope.spilled and @gates.size == old @gates.size
+  }
+
+pub fn Hill.new(slope: Slope, gates: List<Gate>) -> Hill {
+  Hill { slope, gates, marks: List.filled(cell_count, Mark.bare) }
+}
+
+pub fn Hill.spill(edit rng: Rng) -> Hill { Hill(heap.spill(edit rng), gates.plant(edit rng)) }
+
+pub fn Hill.mark(self, cell: Cell) -> Mark { @marks[cell.index()] }
+
+fn Mark.is_moving(self) -> Bool { self is :sliding | :settling }
+
+pub fn Hill.is_still(self) -> Bool {
+  claim if result { @slope.is_at_rest() }
+
+  not @marks.any(mark => mark.is_moving()) and @slope.is_at_rest()
+}
+
+// Moves the slides on by one cell. They wipe out tracks, and bury the gates that they cover.
+pub fn Hill.slide(edit self) {
+  for edit mark in @marks {
+    if mark.is_moving() {
+      mark = if mark is :sliding { :settling } else { :bare }
+    }
+  }
+
+  for cell in @slope.slide() { @marks[cell.index()] = :sliding }
+  for edit gate in @gates { gate.bury_if_covered(@slope) }
+}
+
+fn Hill.carries(self, skier: Cell) -> Bool {
+  var moving = 0
+  for row in skier.row - 2..=skier.row {
+    for column in skier.column - 1..=skier.column + 1 {
+      if Cell.at(column, row) is some(cell) and @mark(cell).is_moving() { moving += 1 }
+    }
+  }
+
+  moving >= cells_to_carry
+}
+
+pub fn Hill.turn(edit self, edit skier: Skier, steer: Steer) { skier.turn(steer, edit @slope) }
+
+// Moves a skier for one tick, leaving a track in each row.
+pub fn Hill.glide(edit self, edit skier: Skier) {
+  require skier.cell().row < gates.finish_row
+
+  from = skier.cell()
+  skier.glide(@slope, @carries(from))
+  if skier.cell().row > from.row and not @mark(from).is_moving() {
+    @marks[from.index()] = :track(skier.heading)
+  }
+}

@@ -1,0 +1,44 @@
+import ./slope { width }
+
+// A pitch that's ready to slide as far as row 30, with a gate on the shelf below it.
+fn pitch_and_shelf() -> Hill {
+  piles = List.filled_by(cell_count, i => Size(7 * max(30 - i / width, 0) + 5))
+  Hill(Slope.new(piles), [
+    Gate { row: 29, left: 12, right: 16 },
+    Gate { row: 60, left: 5, right: 9 },
+  ])
+}
+
+fn with_slide_at(cell: Cell) -> Hill {
+  var hill = pitch_and_shelf()
+  hill.slope.push(cell, Cell { ..cell, column: cell.column + 1 }, 4)
+  hill
+}
+
+test "a slide carries a skier who is just ahead of it, and not one who is further off" {
+  var hill = with_slide_at(Cell { column: 14, row: 10 })
+  for _ in 0..4 { hill.slide() }  // Its front is now in row 13.
+  expect hill.carries(Cell { column: 14, row: 14 })
+  expect not hill.carries(Cell { column: 14, row: 16 })
+  expect not hill.carries(Cell { column: 25, row: 13 })
+  expect not hill.carries(Cell { column: 14, row: 4 })
+}
+
+test "a slide comes to rest, and buries the gate at the foot of its pitch" {
+  var hill = with_slide_at(Cell { column: 14, row: 10 })
+  expect not hill.is_still()
+  while not hill.is_still() { hill.slide() }
+  expect hill.gates.map(gate => gate.is_buried) == [true, false]
+}
+
+test "a track stays until a slide wipes it out" {
+  var hill = pitch_and_shelf(), skier = Skier.new(14)
+  while skier.cell().row < 12 { hill.glide(edit skier) }
+  hill.slide()
+  behind = Cell { column: 14, row: 11 }
+  expect hill.mark(behind) == :track(:straight)
+
+  hill.turn(edit skier, :left)
+  while not hill.is_still() { hill.slide() }
+  expect hill.mark(behind) == :bare
+}
