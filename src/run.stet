@@ -1,0 +1,77 @@
+// One skier's trip from the start to the finish: its clock, and how each gate was judged.
+import ./gates { Verdict, finish_row }
+import ./hill { Hill }
+import ./skier { Skier, Steer, cell_units }
+import ./slope { Column }
+
+// Race times are in hundredths of a second, and are counted in ticks and not by the wall clock.
+pub type Hundredths = Size
+
+pub const tick_time = 5
+pub const miss_penalty = 200
+
+pub data Score { time: Hundredths, misses: Size }
+
+pub fn Score.with_penalties(self) -> Hundredths { @time + miss_penalty * @misses }
+
+pub type Run {
+  pub readonly skier: Skier,
+  pub readonly ticks_to_start: Size,
+  pub readonly time: Hundredths = 0,
+  // One for each gate that the skier has reached, from the top.
+  pub readonly verdicts: List<Verdict> = [],
+}
+
+pub fn Run.new(column: Column, ticks_to_start: Size) -> Run {
+  Run { skier: Skier.new(column), ticks_to_start }
+}
+
+pub fn Run.is_finished(self) -> Bool { @skier.cell().row >= finish_row }
+
+pub fn Run.is_under_way(self) -> Bool { @ticks_to_start == 0 and not @is_finished() }
+
+pub fn Run.score(self) -> Score {
+  Score { time: @time, misses: @verdicts.count(verdict => verdict is :missed) }
+}
+
+pub fn Run.steer(edit self, steer: Steer, edit hill: Hill) {
+  claim @score() == (old self).score()
+
+  if @is_under_way() { hill.turn(edit @skier, steer) }
+}
+
+pub fn Run.tick(edit self, edit hill: Hill) {
+  // The clock runs only between the start and the finish, and the skier keeps going down.
+  claim if (old self).is_under_way() {
+    @skier.y > old @skier.y and old @time < @time <= old @time + tick_time
+  } else {
+    @skier == old @skier and @score() == (old self).score()
+  }
+
+  // **A penalty is only for a gate that was missed,** and each gate is judged once.
+  claim if (old self).is_under_way()
+      and hill.gates.get(old @verdicts.size) is some(gate)
+      and @skier.cell().row >= gate.row {
+    @verdicts == old @verdicts + [gate.judge(@skier.cell().column)]
+  } else {
+    @verdicts == old @verdicts
+  }
+
+  if @is_finished() { return }
+  if @ticks_to_start > 0 {
+    @ticks_to_start -= 1
+    return
+  }
+
+  from = @skier.y
+  hill.glide(edit @skier)
+
+  // Of the last tick, only the part before the line counts.
+  distance = @skier.y - from
+  timed = min(distance, finish_row * cell_units - from)
+  @time += (tick_time * timed).ceil_div(distance)
+
+  if hill.gates.get(@verdicts.size) is some(next) and @skier.cell().row >= next.row {
+    @verdicts.push(next.judge(@skier.cell().column))
+  }
+}
