@@ -1,0 +1,50 @@
+// Steers a computer skier. It has the same three keys as the player.
+import random { Rng }
+import ./gates { Gate }
+import ./skier { Heading, Skier, Steer, cell_units }
+
+pub data Style {
+  // It presses a key at most once in this many ticks.
+  reaction: Int,
+  // How far from the middle of a gate it may aim by mistake, in thousandths of a cell.
+  wobble: Size,
+} where reaction > 0
+
+// `aims` has the x that it means to cross at, for each gate.
+pub type Pilot { style: Style, aims: List<Int> }
+
+// Plans a line that leans toward the inside of each turn.
+pub fn Pilot.new(style: Style, gates: [Gate], edit rng: Rng) -> Pilot {
+  var aims = List<Int>()
+  for i, gate in gates {
+    middle = (gate.left + gate.right + 1) * cell_units / 2
+    lean = if gates.get(i + 1) is some(next) { (next.left - gate.left).sign() } else { 0 }
+    aims.push(middle + lean * cell_units + rng.between(-style.wobble, style.wobble))
+  }
+
+  Pilot { style, aims }
+}
+
+// The heading that comes closest to its aim at the next gate that's still standing.
+fn Pilot.best_heading(self, skier: Skier, gates: [Gate]) -> Heading {
+  next = gates.find_where(gate => gate.row > skier.cell().row and not gate.is_buried)
+    else return :straight
+
+  // Looking a little past the gate stops it from swerving at the last moment.
+  ahead = gates[next].row * cell_units - skier.y + cell_units / 2
+  error = Heading.all.map(heading => {
+    across = skier.speed * heading.across
+    down = skier.speed * heading.down + skier.ride * 100
+    (skier.x + ahead * across / down - @aims[next]).abs()
+  })
+
+  Heading.all[error.find_min_by(distance => distance) else panic("there are five headings")]
+}
+
+pub fn Pilot.choose(self, skier: Skier, gates: [Gate], tick: Size) -> Steer? {
+  if tick % @style.reaction != 0 { return none }
+  wanted = @best_heading(skier, gates)
+  if wanted == skier.heading { return none }
+  if wanted is :straight { return :straighten }
+  if wanted.across < skier.heading.across { :left } else { :right }
+}
