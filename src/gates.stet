@@ -5,7 +5,7 @@ import ./slope { Cell, Column, Row, Slope, length, width }
 pub const finish_row = length - 6
 
 // A gate is buried once the sugar between its toothpicks has risen this many grains, on average.
-pub const burial_depth = 4
+pub const burial_depth = 3
 
 const gate_cells = 5
 const first_gate_row = 14

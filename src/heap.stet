@@ -4,9 +4,10 @@ import math { tau }
 import random { Rng }
 import ./slope { Slope, allowed_step, cell_count, length, width }
 
-// The grains that each row stands above the next.
+// The grains that each row stands above the next. The game is sensitive to a pitch's: at 6 few
+// slides reach a gate, and at 6.5 the first heat brings down nearly all that can fall.
 const shelf_step = 2.0
-const pitch_step = 5.6
+const pitch_step = 6.25
 
 // The height of each row, from the table's edge up. The lowest stretch is a pitch, so that slides
 // reach the edge.

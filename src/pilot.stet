@@ -33,8 +33,7 @@ fn Pilot.best_heading(self, skier: Skier, gates: [Gate]) -> Heading {
   // Looking a little past the gate stops it from swerving at the last moment.
   ahead = gates[next].row * cell_units - skier.y + cell_units / 2
   error = Heading.all.map(heading => {
-    across = skier.speed * heading.across
-    down = skier.speed * heading.down + skier.ride * 100
+    (across, down) = skier.stride(heading)
     (skier.x + ahead * across / down - @aims[next]).abs()
   })
 

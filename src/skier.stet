@@ -4,13 +4,15 @@ import ./slope { Cell, Column, Slope, length, width }
 
 pub const cell_units = 1000
 
-// `across` and `down` are the hundredths of the skier's speed that go each way.
-pub table Heading | across: Int | down: Int {
-  hard_left       | -78         | 66
-  left            | -45         | 90
-  straight        | 0           | 100
-  right           | 45          | 90
-  hard_right      | 78          | 66
+// `across` and `down` are the hundredths of the skier's speed that go each way, and `carried` is
+// the hundredths of a ride that the skis take. A hard turn digs in, so that a skier can leave a
+// slide and still make a gate.
+pub table Heading | across: Int | down: Int | carried: Int {
+  hard_left       | -78         | 66        | 35
+  left            | -45         | 90        | 90
+  straight        | 0           | 100       | 100
+  right           | 45          | 90        | 90
+  hard_right      | 78          | 66        | 35
 }
 
 pub type Steer = left | right | straighten
@@ -34,7 +36,7 @@ const speed_per_drop = 26
 const drag_per_loose_grain = 22
 
 const percent_kept_in_turn = 95
-const speed_per_sprayed_grain = 90
+const speed_per_sprayed_grain = 60
 
 pub type Speed = Int where min_speed <= it <= max_speed
 type Ride = Int where 0 <= it <= max_ride
@@ -46,7 +48,7 @@ pub type Skier {
   pub readonly y: Y = cell_units,
   pub readonly heading: Heading = :straight,
   pub readonly speed: Speed = min_speed,
-  // What a slide adds, straight down the slope, wherever the skis point.
+  // What a slide adds, straight down the slope.
   pub readonly ride: Ride = 0,
 }
 
@@ -55,6 +57,11 @@ pub fn Skier.new(column: Column) -> Skier { Skier { x: column * cell_units + cel
 pub fn Skier.cell(self) -> Cell { Cell { column: @x / cell_units, row: @y / cell_units } }
 
 pub fn Skier.is_riding(self) -> Bool { @ride >= max_ride / 3 }
+
+// How far the skier would go in a tick with that heading, across the slope and down it.
+pub fn Skier.stride(self, heading: Heading) -> (Int, Int) {
+  (@speed * heading.across / 100, (@speed * heading.down + @ride * heading.carried) / 100)
+}
 
 // A turn costs a little speed, and the tails of the skis push grains to the outside of it.
 pub fn Skier.turn(edit self, steer: Steer, edit slope: Slope) {
@@ -90,6 +97,7 @@ pub fn Skier.glide(edit self, slope: Slope, is_carried: Bool) {
 
   @speed += (@settled_speed(slope) - @speed) / 8
   @ride = if is_carried { min(@ride + 45, max_ride) } else { max(@ride - 20, 0) }
-  @x = (@x + @speed * @heading.across / 100).clamp(0, width * cell_units - 1)  // The walls.
-  @y += @speed * @heading.down / 100 + @ride
+  (across, down) = @stride(@heading)
+  @x = (@x + across).clamp(0, width * cell_units - 1)  // The walls.
+  @y += down
 }

@@ -16,8 +16,8 @@ test "a turn pushes grains from behind the skier to the outside" {
   var slope = ramp(5), skier = under_way(slope)
   (row, speed) = (skier.cell().row - 1, skier.speed)
   skier.turn(steer, edit slope)
-  expect slope.gain(Cell { column: 14, row }) == -4
-  expect slope.gain(Cell { column: outside, row }) == 4
+  expect slope.gain(Cell { column: 14, row }) == -6
+  expect slope.gain(Cell { column: outside, row }) == 6
   expect skier.speed < speed
 }
 
@@ -37,6 +37,11 @@ test "steep ground is faster than gentle ground, and a slide is faster still" {
   expect under_way(ramp(2)).y < under_way(ramp(6)).y
   expect under_way(ramp(6), is_carried: true).y > under_way(ramp(6)).y * 3 / 2
   expect under_way(ramp(6), is_carried: true).is_riding() and not under_way(ramp(6)).is_riding()
+}
+
+test "a hard turn still crosses the slope on the fastest ride" {
+  (across, down) = under_way(ramp(6), is_carried: true).stride(:hard_right)
+  expect across * 10 >= down * 9
 }
 
 test "loose sugar slows a skier" {

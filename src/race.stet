@@ -1,0 +1,160 @@
+// A race: four skiers share one hill for three heats, and the lowest combined time wins.
+import random { Rng }
+import ./hill { Hill }
+import ./pilot { Pilot, Style }
+import ./run { Hundredths, Run, Score }
+import ./skier { Steer }
+import ./slope { Column }
+
+pub const heat_count = 3
+
+const countdown_ticks = 40
+const ticks_between_starts = 14
+const ticks_per_slide = 2
+
+// Once everyone is down, the slides that are left play out faster, so that nobody waits long.
+const hurried_slides_per_tick = 4
+
+// They start the first heat in this order.
+pub table Racer | title: Str | start: Column | style: Style? {
+  pip           | "Pip"      | 11            | Style { reaction: 5, wobble: 1500 }
+  you           | "You"      | 13            | none
+  clove         | "Clove"    | 15            | Style { reaction: 3, wobble: 1100 }
+  crumb         | "Crumb"    | 17            | Style { reaction: 6, wobble: 1900 }
+}
+
+// A run that waits for its turn, in that position of the starting order.
+fn Racer.run_from(self, position: Size) -> Run {
+  Run.new(@start, countdown_ticks + position * ticks_between_starts)
+}
+
+fn Racer.pilot(self, hill: Hill, edit rng: Rng) -> Pilot? {
+  @style.map(style => Pilot(style, hill.gates, edit rng))
+}
+
+pub type Entrant {
+  pub readonly racer: Racer,
+  pub readonly earlier_heats: List<Score>,
+  pub readonly run: Run,
+  pilot: Pilot?,
+}
+
+// A score for each heat so far, including the one that's being run.
+pub fn Entrant.scores(self) -> List<Score> { @earlier_heats + [@run.score()] }
+
+pub fn Entrant.total(self) -> Hundredths {
+  claim result == combined_time(self)
+
+  @scores().sum(score => score.with_penalties())
+}
+
+// Every heat's time, plus two seconds for each missed gate.
+spec fn combined_time(entrant: Entrant) -> Int {
+  entrant.earlier_heats.sum(score => score.time + 200 * score.misses)
+    + entrant.run.time
+    + 200 * entrant.run.verdicts.count(verdict => verdict is :missed)
+}
+
+fn Entrant.tick(edit self, edit hill: Hill, tick: Size) {
+  if @pilot is some(pilot) and pilot.choose(@run.skier, hill.gates, tick) is some(steer) {
+    @run.steer(steer, edit hill)
+  }
+
+  @run.tick(edit hill)
+}
+
+pub type Heat = Int where 1 <= it <= heat_count
+
+pub type Race {
+  pub readonly hill: Hill,
+  // In the order that they start this heat.
+  pub readonly entrants: List<Entrant>,
+  pub readonly heat: Heat = 1,
+  ticks: Size = 0,
+  rng: Rng,
+}
+  // The hill is never swapped, so the slope's count of its grains covers the whole race.
+  claim every method { @hill.slope.spilled == old @hill.slope.spilled }
+
+pub fn Race.new(seed: u32) -> Race {
+  var rng = random.new(seed)
+  hill = Hill.spill(edit rng)
+  entrants = Racer.all.map(racer => Entrant {
+    racer,
+    earlier_heats: [],
+    run: racer.run_from(Int(racer)),
+    pilot: racer.pilot(hill, edit rng),
+  })
+
+  Race { hill, entrants, rng }
+}
+
+pub fn Race.player(self) -> read Entrant {
+  @entrants.first_where(entrant => entrant.racer is :you) else panic("the player is in every heat")
+}
+
+pub fn Race.steer(edit self, steer: Steer) {
+  for edit entrant in @entrants {
+    if entrant.racer is :you { entrant.run.steer(steer, edit @hill) }
+  }
+}
+
+pub fn Race.tick(edit self) {
+  for edit entrant in @entrants { entrant.tick(edit @hill, @ticks) }
+  if @is_everyone_down() {
+    for _ in 0..hurried_slides_per_tick { @hill.slide() }
+  } else if @ticks % ticks_per_slide == 0 {
+    @hill.slide()
+  }
+
+  @ticks += 1
+}
+
+fn Race.is_everyone_down(self) -> Bool { @entrants.all(entrant => entrant.run.is_finished()) }
+
+// A heat lasts until the last slide has stopped, so there's nothing to tidy up after it.
+pub fn Race.is_heat_over(self) -> Bool { @is_everyone_down() and @hill.is_still() }
+
+pub fn Race.is_over(self) -> Bool { @heat == heat_count and @is_heat_over() }
+
+// The leader starts last, and so has nobody else's slides behind to ride.
+pub fn Race.start_next_heat(edit self) {
+  require @is_heat_over() and @heat < heat_count
+
+  // **Nothing is smoothed over.**
+  claim identical(@hill, old @hill)
+
+  // Everyone keeps their time and their penalties.
+  claim @entrants.size == old @entrants.size
+  claim every before in old @entrants {
+    any after in @entrants {
+      after.racer == before.racer and combined_time(after) == combined_time(before)
+    }
+  }
+
+  @entrants.sort_by(entrant => -entrant.total())
+  spec order = @entrants
+  for position in 0..@entrants.size {
+    invariant @entrants.size == order.size and identical(@hill, old @hill) and @heat == old @heat
+    invariant every i in 0..order.size {
+      @entrants[i].racer == order[i].racer
+        and combined_time(@entrants[i]) == combined_time(order[i])
+    }
+
+    edit entrant = @entrants[position]
+    entrant.earlier_heats.push(entrant.run.score())
+    entrant.run = entrant.racer.run_from(position)
+    entrant.pilot = entrant.racer.pilot(@hill, edit @rng)
+  }
+
+  @heat += 1
+  @ticks = 0
+}
+
+// Skiers with the same total share a place.
+pub fn Race.place(self, entrant: Entrant) -> Size {
+  // **The lowest combined time wins.**
+  claim (result == 1) == every other in @entrants { combined_time(entrant) <= combined_time(other) }
+
+  1 + @entrants.count(other => other.total() < entrant.total())
+}

@@ -1,0 +1,85 @@
+const steady = Style { reaction: 3, wobble: 0 }
+
+// Plays to the end of the heat. With no style, the player touches no key.
+fn Race.play_heat(edit self, style: Style?) {
+  var rng = random.new(0)
+  pilot = style.map(chosen => Pilot(chosen, @hill.gates, edit rng))
+  while not @is_heat_over() {
+    if pilot is some(hands)
+        and hands.choose(@player().run.skier, @hill.gates, @ticks) is some(key) {
+      @steer(key)
+    }
+
+    @tick()
+    expect @ticks < 1200  // That's a minute.
+  }
+}
+
+fn played(seed: u32, style: Style?) -> Race {
+  var race = Race.new(seed)
+  race.play_heat(style)
+  while not race.is_over() {
+    race.start_next_heat()
+    race.play_heat(style)
+  }
+
+  race
+}
+
+test "skiing the gates wins, and going straight down comes last" {
+  seed = u32(each(1, 2))
+  (careful, idle) = (played(seed, steady), played(seed, none))
+  expect careful.place(careful.player()) == 1
+  expect idle.place(idle.player()) == 4
+}
+
+test "a race buries gates and spills sugar off the table, and every gate is judged in every heat" {
+  race = played(3, steady)
+  slope = race.hill.slope
+  expect race.hill.gates.any(gate => gate.is_buried) and slope.off_table > 0
+  expect slope.piles.sum() + slope.off_table == Race.new(3).hill.slope.piles.sum()
+  expect race.entrants.all(entrant => entrant.scores().size == 3)
+  expect race.entrants.all(entrant => entrant.run.verdicts.size == race.hill.gates.size)
+}
+
+test "the next heat starts on the disturbed slope, with the leader last" {
+  var race = Race.new(1)
+  race.play_heat(steady)
+  left_behind = race.hill.slope.piles
+  race.start_next_heat()
+  for _ in 0..countdown_ticks { race.tick() }
+  expect race.heat == 2 and race.hill.slope.piles == left_behind
+  expect left_behind != race.hill.slope.spilled
+  expect race.entrants.map(entrant => race.place(entrant)) == [4, 3, 2, 1]
+}
+
+test "penalties count toward a place, and a tie shares it" {
+  var race = Race.new(1)
+  for i, (time, misses) in [(2000, 1), (2199, 0), (2200, 0), (1900, 2)] {
+    race.entrants[i].earlier_heats = [Score { time, misses }]
+  }
+
+  expect race.entrants.map(entrant => entrant.total()) == [2200, 2199, 2200, 2300]
+  expect race.entrants.map(entrant => race.place(entrant)) == [2, 1, 2, 4]
+}
+
+test "the same seed and keys give the same race" {
+  var first = Race.new(7), second = Race.new(7)
+  first.play_heat(steady)
+  second.play_heat(steady)
+  expect first.hill.slope.piles == second.hill.slope.piles
+  expect first.player().scores() == second.player().scores()
+}
+
+// The keys are pressed over and over, each for two ticks.
+test "a heat ends whatever the player presses" (seed: u32, keys: [Steer?; 12]) {
+  set_time_limit(120s)
+  var race = Race.new(seed)
+  while not race.is_heat_over() {
+    if keys[race.ticks / 2 % keys.size] is some(key) { race.steer(key) }
+    race.tick()
+    expect race.ticks < 2400
+  }
+
+  expect race.player().run.verdicts.size == race.hill.gates.size
+}
