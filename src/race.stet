@@ -20,7 +20,7 @@ pub table Racer | title: Str | start: Column | style: Style? {
   pip           | "Pip"      | 11            | Style { reaction: 5, wobble: 1500 }
   you           | "You"      | 13            | none
   clove         | "Clove"    | 15            | Style { reaction: 3, wobble: 1100 }
-  crumb         | "Crumb"    | 17            | Style { reaction: 6, wobble: 1900 }
+  mote          | "Mote"     | 17            | Style { reaction: 6, wobble: 1900 }
 }
 
 // A run that waits for its turn, in that position of the starting order.

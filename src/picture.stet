@@ -1,0 +1,198 @@
+// Draws the hill from above, with the top of the heap at the top. A cell is two characters wide.
+// Whatever matters has a shape as well as a color, so the game can be played without colors.
+import extra/tui { Color, Frame, Style }
+import ./gates { Gate, Verdict, finish_row }
+import ./hill { Hill }
+import ./race { Entrant, Race, Racer }
+import ./run { miss_penalty }
+import ./skier { Heading, cell_units }
+import ./slope { Cell, allowed_step, length, width }
+
+// The sugar, and a wall on each side.
+pub const columns = 2 * width + 2
+
+// The sugar bowl is drawn above the heap, and the floor below it.
+const bowl = ["│  ❀     ❀     S U G A R     ❀     ❀  │", "╰─────────────────────────────────────╯"]
+const first_row = -2
+const floor_rows = 3
+
+const white = Color.rgb(255, 255, 255)
+const wood = Color.rgb(135, 85, 35)
+const shadow = Color.rgb(115, 122, 165)
+pub const green = Color.rgb(0, 140, 70)
+pub const red = Color.rgb(215, 30, 50)
+
+pub table color_of(racer: Racer) -> Color {
+  :you   => red
+  :pip   => :rgb(0, 135, 135)
+  :clove => :rgb(135, 60, 200)
+  :mote  => :rgb(165, 95, 0)
+}
+
+// What's drawn to the left and the right of a skier.
+table skis(heading: Heading) -> (Str, Str) {
+  :hard_left  => ("<", "=")
+  :left       => ("/", "/")
+  :straight   => ("|", "|")
+  :right      => ("\\", "\\")
+  :hard_right => ("=", ">")
+}
+
+table track(heading: Heading) -> Str {
+  :hard_left or :left   => "//"
+  :straight             => "||"
+  :hard_right or :right => "\\\\"
+}
+
+// The row to draw first, so that `focus` is a third of the way down a picture of that many rows.
+pub fn top_row(focus: Int, rows: Int) -> Int {
+  max(min(focus - rows / 3, length + floor_rows - rows), first_row)
+}
+
+// Level sugar is white, and it turns blue as it steepens. Moving sugar is gold.
+fn ground(hill: Hill, cell: Cell) -> Color {
+  match hill.mark(cell) {
+    :sliding => :rgb(255, 205, 90)
+    :settling => :rgb(255, 230, 165)
+    :bare | :track(_) => {
+      shade = (hill.slope.drop(cell, 0, 1) - 1).clamp(0, allowed_step)
+      :rgb(u8(255 - 8 * shade), u8(253 - 7 * shade), u8(250 - shade))
+    }
+  }
+}
+
+fn texture(hill: Hill, cell: Cell) -> Str {
+  gain = hill.slope.gain(cell)
+  match hill.mark(cell) {
+    :sliding => "▒▒"
+    :settling => "░░"
+    :track(heading) => track(heading)
+    :bare if gain >= 5 => "∴∴"
+    :bare if gain >= 3 => "∴ "
+    :bare if gain <= -5 => "‿ "
+    :bare if hill.slope.drop(cell, 0, 1) >= allowed_step => "· "
+    :bare => "  "
+  }
+}
+
+fn draw_sugar(edit frame: Frame, hill: Hill, row: Int, line: Int) {
+  for column in 0..width {
+    cell = Cell { column, row }
+    color = if hill.mark(cell) is :sliding | :settling { white } else { shadow }
+    frame.put(1 + 2 * column, line, texture(hill, cell), Style {
+      color,
+      background: ground(hill, cell),
+    })
+  }
+
+  draw_wall(edit frame, 0, line, "CORN FLAKES    ", row, :rgb(230, 170, 30))
+  draw_wall(edit frame, columns - 1, line, "WHOLE MILK   ", row, :rgb(70, 130, 200))
+}
+
+fn draw_wall(edit frame: Frame, column: Int, line: Int, label: Str, row: Int, background: Color) {
+  at = row % label.size
+  frame.put(column, line, label[at..at + 1], Style { color: white, background, bold: true })
+}
+
+fn draw_band(edit frame: Frame, line: Int, text: Str, style: Style) {
+  frame.put(0, line, " ".repeat(columns), style)
+  frame.put((columns - text.char_count()) / 2, line, text, style)
+}
+
+fn draw_row(edit frame: Frame, hill: Hill, row: Int, line: Int) {
+  if row < 0 {
+    china = Style { color: white, background: :rgb(50, 90, 170), bold: true }
+    return draw_band(edit frame, line, bowl[row - first_row], china)
+  }
+
+  if row == length {
+    return draw_band(edit frame, line, "edge of the table", Style {
+      color: white,
+      background: wood,
+    })
+  }
+
+  if row > length {
+    fallen = "{hill.slope.off_table.with_commas()} grains on the floor"
+    floor = Style { color: white, background: :rgb(45, 40, 45) }
+    return draw_band(edit frame, line, if row == length + 2 { fallen } else { "" }, floor)
+  }
+
+  draw_sugar(edit frame, hill, row, line)
+  if row == finish_row {
+    frame.put(1, line, "▀▄".repeat(width), Style { color: :rgb(30, 30, 30), background: white })
+  }
+}
+
+// Writes on the sugar, keeping its color. `x` counts characters from the left wall.
+fn write_on(edit frame: Frame, hill: Hill, top: Int, x: Int, row: Int, text: Str, color: Color) {
+  for i, char in text.char_list() {
+    if Cell.at((x + i).floor_div(2), row) is some(cell) {
+      style = Style { color, background: ground(hill, cell), bold: true }
+      frame.put(1 + x + i, row - top, "{char}", style)
+    }
+  }
+}
+
+// `verdict` is the player's, once the player has reached the gate.
+fn draw_gate(edit frame: Frame, hill: Hill, top: Int, gate: Gate, verdict: Verdict?) {
+  (left, right) = (2 * gate.left, 2 * gate.right + 1)
+  frill = if gate.left + gate.right < width { red } else { Color.rgb(20, 80, 220) }
+  (label, color) = match verdict {
+    some(:passed) => ("✓✓", green)
+    some(:missed) => ("+{miss_penalty / 100}s", red)
+    _ if gate.is_buried => ("buried", wood)
+    else => ("╌".repeat(right - left - 1), frill)
+  }
+
+  write_on(
+    edit frame,
+    hill,
+    top,
+    (left + right + 1 - label.char_count()) / 2,
+    gate.row,
+    label,
+    color,
+  )
+
+  // A toothpick shows less of itself as the sugar rises.
+  for x in [left, right] {
+    if gate.is_buried {
+      write_on(edit frame, hill, top, x, gate.row, ".", wood)
+    } else if gate.depth(hill.slope) >= gates.burial_depth - 1 {
+      write_on(edit frame, hill, top, x, gate.row, "▼", frill)
+    } else {
+      write_on(edit frame, hill, top, x, gate.row - 1, "▼", frill)
+      write_on(edit frame, hill, top, x, gate.row, "┃", wood)
+    }
+  }
+}
+
+fn draw_skier(edit frame: Frame, hill: Hill, top: Int, entrant: Entrant) {
+  skier = entrant.run.skier
+  (x, row) = (skier.x * 2 / cell_units, skier.cell().row)
+  (left, right) = skis(skier.heading)
+  color = color_of(entrant.racer)
+  if entrant.racer is :you {
+    frame.put(x, row - top, "{left}@{right}", Style { color: white, background: color, bold: true })
+  } else {
+    write_on(edit frame, hill, top, x - 1, row, "{left}{entrant.racer.title[..1]}{right}", color)
+  }
+}
+
+// Draws that many rows of the hill, with the row `focus` in view.
+pub fn draw(race: Race, focus: Int, rows: Size) -> Frame {
+  var frame = Frame.new((columns, rows))
+  top = top_row(focus, rows)
+  for line in 0..rows { draw_row(edit frame, race.hill, top + line, line) }
+
+  player = race.player()
+  for i, gate in race.hill.gates {
+    draw_gate(edit frame, race.hill, top, gate, player.run.verdicts.get(i))
+  }
+
+  // The player is drawn again last, so that no rival hides them.
+  for entrant in race.entrants { draw_skier(edit frame, race.hill, top, entrant) }
+  draw_skier(edit frame, race.hill, top, player)
+  frame
+}
