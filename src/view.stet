@@ -4,6 +4,7 @@ import extra/tui { Frame, Style }
 import ./app { App }
 import ./picture
 import ./run { tick_time }
+import ./scoreboard
 
 const tick = 10ms * tick_time
 
@@ -51,5 +52,10 @@ fn key_help(app: App) -> Str {
 fn draw(edit frame: Frame, app: App) {
   left = (frame.columns - min_columns) / 2
   frame.put_frame(left, 0, picture.draw(app.race, app.focus(), frame.rows - 1))
+  frame.put_frame(
+    left + picture.columns + 1,
+    0,
+    scoreboard.draw(app.race, app.seed, frame.rows - 1),
+  )
   frame.put(left + 1, frame.rows - 1, key_help(app), Style { dim: true })
 }
