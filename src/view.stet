@@ -2,6 +2,7 @@
 import extra/term_ui as ui
 import extra/tui { Frame, Style }
 import ./app { App }
+import ./cards { Card }
 import ./picture
 import ./run { tick_time }
 import ./scoreboard
@@ -49,9 +50,20 @@ fn key_help(app: App) -> Str {
   }
 }
 
+fn card(app: App) -> Card? {
+  match app.screen {
+    :title => cards.welcome()
+    :racing => none
+    :paused => cards.paused()
+    :results => cards.results(app.race)
+  }
+}
+
 fn draw(edit frame: Frame, app: App) {
   left = (frame.columns - min_columns) / 2
-  frame.put_frame(left, 0, picture.draw(app.race, app.focus(), frame.rows - 1))
+  var hill = picture.draw(app.race, app.focus(), frame.rows - 1)
+  if card(app) is some(shown) { shown.draw(edit hill) }
+  frame.put_frame(left, 0, hill)
   frame.put_frame(
     left + picture.columns + 1,
     0,

@@ -72,6 +72,33 @@ test "Space starts each of three heats, and no fourth" {
   expect game.app.race.is_over() and game.app.screen == :results
 }
 
+test "the rules fit on the smallest screen" {
+  var game = Game.new((min_columns, min_rows))
+  screen = game.screen()
+  expect cards.welcome().lines.all(line => screen.contains(line)) and screen.count("╯") == 2
+}
+
+test "the results give each heat, add them up with their penalties, and name the winner" {
+  var game = Game.new(), screen = ""
+  for heat in 1..=3 {
+    _ = game.press(" ")
+    screen = game.finish_heat()
+    expect screen.contains("After heat {heat} of 3") == (heat < 3)
+  }
+
+  var totals = List<Int>()
+  for place, line in cards.results(game.app.race).lines[1..5] {
+    expect screen.contains(line)
+    words = line.words().list()
+    times = words[2..].map(word => ((word.to_float() else panic("not a time")) * 100.0).round())
+    expect words[0] == "{place + 1}" and times[..times.size - 1].sum() == times[times.size - 1]
+    expect screen.contains("{words[1]} wins the Sugar Bowl") == (place == 0)
+    totals.push(times[times.size - 1].to_int() else panic("not a time"))
+  }
+
+  expect totals.is_sorted()
+}
+
 test "the race pauses if the terminal becomes too small" {
   var game = under_way()
   game.session.resize((60, 24))

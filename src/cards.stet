@@ -1,0 +1,78 @@
+// The cards that lie over the hill when nobody is skiing: the rules, a pause and the results.
+import extra/tui { Frame, Style }
+import ./picture
+import ./race { Race, heat_count }
+import ./run { miss_penalty }
+import ./scoreboard { score_text, seconds }
+
+pub data Card { title: Text, lines: List<Text> }
+
+pub fn welcome() -> Card {
+  Card {
+    title: "SUGAR BOWL SLALOM",
+    lines: [
+      "You are |@|. Ski between the toothpicks.",
+      "Each gate that you miss adds {miss_penalty / 100} seconds.",
+      "",
+      "Every turn pushes sugar aside. On steep, blue",
+      "ground that starts a slide ▒▒. Stay just ahead",
+      "of one for a fast ride, or turn hard to get off.",
+      "A gate that gets buried no longer counts.",
+      "",
+      "Three heats, one slope, and nobody tidies up.",
+      "The lowest combined time wins.",
+    ],
+  }
+}
+
+pub fn paused() -> Card {
+  Card { title: "Paused", lines: ["Press Space to carry on."] }
+}
+
+fn headline(race: Race) -> Text {
+  if not race.is_over() { return "After heat {race.heat} of {heat_count}" }
+  winners = race.entrants.filter(entrant => race.place(entrant) == 1).map(entrant => entrant.racer)
+  match winners {
+    [:you] => "You win the Sugar Bowl!"
+    [winner] => "{winner.title} wins the Sugar Bowl"
+    else => "A dead heat: {winners.map(winner => winner.title).join(" and ")}"
+  }
+}
+
+pub fn results(race: Race) -> Card {
+  var heading = " ".repeat(7)
+  for heat in 1..=heat_count { heading.add(" Heat {heat}    ") }
+
+  var lines: List<Text> = ["{heading}  Total"]
+  for entrant in race.entrants.sorted_by(entrant => race.place(entrant)) {
+    heats = entrant.scores().map(score => " {score_text(score)}").join("")
+    name = "{race.place(entrant)} {entrant.racer.title}"
+    lines.push(
+      "{name.pad_end(7)}{heats.pad_end(11 * heat_count)}{seconds(entrant.total()).pad_start(7)}"
+    )
+  }
+
+  buried = race.hill.gates.count(gate => gate.is_buried)
+  fallen = race.hill.slope.off_table.with_commas()
+  lines.append(["", "{buried.with_noun("gate", "gates")} buried, {fallen} grains off the table."])
+  Card { title: headline(race), lines }
+}
+
+// Draws the card in the middle of the frame, but below the start, where the skiers wait.
+pub fn Card.draw(self, edit frame: Frame) {
+  paper = Style { color: :rgb(255, 245, 225), background: :rgb(70, 45, 35) }
+  inside = @lines.map(line => line.char_count()).max() else panic("a card has some text")
+  left = (picture.columns - inside - 4) / 2
+  top = max((frame.rows - @lines.size - 4) / 2, 5)
+
+  frame.put(left, top, "╭{"─".repeat(inside + 2)}╮", paper)
+  for row in 1..@lines.size + 3 {
+    frame.put(left, top + row, "│{" ".repeat(inside + 2)}│", paper)
+  }
+
+  frame.put(left, top + @lines.size + 3, "╰{"─".repeat(inside + 2)}╯", paper)
+
+  title = Style { ..paper, color: :rgb(255, 205, 90), bold: true }
+  frame.put(left + 2 + (inside - @title.char_count()) / 2, top + 1, @title, title)
+  for i, line in @lines { frame.put(left + 2, top + 3 + i, line, paper) }
+}
