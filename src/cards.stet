@@ -1,4 +1,4 @@
-// The cards that lie over the hill when nobody is skiing: the rules, a pause and the results.
+// The cards that lie over the hill when nobody is skiing: the rules and the results.
 import extra/tui { Frame, Style }
 import ./picture
 import ./race { Race, heat_count }

@@ -4,7 +4,7 @@ import extra/tui { Color, Frame, Style }
 import ./gates { Gate, Verdict, finish_row }
 import ./hill { Hill }
 import ./race { Entrant, Race, Racer }
-import ./run { miss_penalty }
+import ./run { Run, miss_penalty }
 import ./skier { Heading, cell_units }
 import ./slope { Cell, allowed_step, length, width }
 
@@ -52,8 +52,8 @@ pub fn top_row(focus: Int, rows: Int) -> Int {
 // Level sugar is white, and it turns blue as it steepens. Moving sugar is gold.
 fn ground(hill: Hill, cell: Cell) -> Color {
   match hill.mark(cell) {
-    :sliding => :rgb(255, 205, 90)
-    :settling => :rgb(255, 230, 165)
+    :sliding => :rgb(245, 165, 30)
+    :settling => :rgb(255, 205, 95)
     :bare | :track(_) => {
       shade = (hill.slope.drop(cell, 0, 1) - 1).clamp(0, allowed_step)
       :rgb(u8(255 - 8 * shade), u8(253 - 7 * shade), u8(250 - shade))
@@ -180,6 +180,13 @@ fn draw_skier(edit frame: Frame, hill: Hill, top: Int, entrant: Entrant) {
   }
 }
 
+// The countdown is under the player, since that's where they're looking.
+fn draw_countdown(edit frame: Frame, hill: Hill, top: Int, run: Run) {
+  if run.ticks_to_start == 0 { return }
+  (x, row) = (run.skier.x * 2 / cell_units, run.skier.cell().row)
+  write_on(edit frame, hill, top, x, row + 1, "{run.seconds_to_start()}", red)
+}
+
 // Draws that many rows of the hill, with the row `focus` in view.
 pub fn draw(race: Race, focus: Int, rows: Size) -> Frame {
   var frame = Frame.new((columns, rows))
@@ -194,5 +201,6 @@ pub fn draw(race: Race, focus: Int, rows: Size) -> Frame {
   // The player is drawn again last, so that no rival hides them.
   for entrant in race.entrants { draw_skier(edit frame, race.hill, top, entrant) }
   draw_skier(edit frame, race.hill, top, player)
+  draw_countdown(edit frame, race.hill, top, player.run)
   frame
 }

@@ -4,6 +4,7 @@ test "the start shows the bowl, the skiers and the first gate" {
   text = draw(Race.new(1), 1, 22).text()
   expect text.contains("S U G A R") and text.contains("┃╌╌╌╌╌╌╌╌┃")
   expect ["|P|", "|@|", "|C|", "|M|"].all(skier => text.contains(skier))
+  expect text.lines()[4].contains("3")  // The countdown.
 }
 
 test "the view follows its row, and stops at each end of the hill" {

@@ -26,6 +26,8 @@ pub fn Run.new(column: Column, ticks_to_start: Size) -> Run {
   Run { skier: Skier.new(column), ticks_to_start }
 }
 
+pub fn Run.seconds_to_start(self) -> Int { (@ticks_to_start * tick_time).ceil_div(100) }
+
 pub fn Run.is_finished(self) -> Bool { @skier.cell().row >= finish_row }
 
 pub fn Run.is_under_way(self) -> Bool { @ticks_to_start == 0 and not @is_finished() }

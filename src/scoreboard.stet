@@ -1,10 +1,9 @@
-// The panel beside the hill: the player's clock and gates, everyone's times, and the count of
-// grains.
+// The panel beside the hill: the player's speed and gates, everyone's times, and the grains.
 import extra/tui { Frame, Style }
 import ./gates { Gate, Verdict }
 import ./picture { color_of, green, red }
 import ./race { Race, heat_count }
-import ./run { Hundredths, Run, Score, tick_time }
+import ./run { Hundredths, Run, Score }
 
 pub const columns = 20
 
@@ -34,7 +33,7 @@ fn gate_symbol(gate: Gate, verdict: Verdict?) -> (Str, Style) {
 
 fn draw_progress(edit frame: Frame, line: Int, run: Run) {
   if run.ticks_to_start > 0 {
-    frame.put(0, line, "Start in {(run.ticks_to_start * tick_time).ceil_div(100)}", bold)
+    frame.put(0, line, "Start in {run.seconds_to_start()}", bold)
   } else if run.is_finished() {
     frame.put(0, line, "Finished", bold)
   } else {

@@ -44,7 +44,7 @@ fn key_help(app: App) -> Str {
   match app.screen {
     :title => "Space start   q quit"
     :racing => "← → turn   ↓ point straight down   Space pause   q quit"
-    :paused => "Space carry on   q quit"
+    :paused => "PAUSED   Space carry on   q quit"
     :results if app.race.is_over() => "q quit"
     :results => "Space next heat   q quit"
   }
@@ -53,8 +53,7 @@ fn key_help(app: App) -> Str {
 fn card(app: App) -> Card? {
   match app.screen {
     :title => cards.welcome()
-    :racing => none
-    :paused => cards.paused()
+    :racing | :paused => none  // A card would hide the next gate until the race went on.
     :results => cards.results(app.race)
   }
 }
@@ -69,5 +68,5 @@ fn draw(edit frame: Frame, app: App) {
     0,
     scoreboard.draw(app.race, app.seed, frame.rows - 1),
   )
-  frame.put(left + 1, frame.rows - 1, key_help(app), Style { dim: true })
+  frame.put(left + 1, frame.rows - 1, key_help(app), Style { bold: app.screen is not :racing })
 }

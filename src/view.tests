@@ -52,6 +52,7 @@ test "arrows and letters turn the skis" {
 test "a pause stops the clock, the skis and the sugar" {
   var game = under_way()
   paused = game.press("a ")
+  expect paused.contains("PAUSED") and paused.contains("/@/")
   game.wait(20)
   expect game.press("d") == paused and game.app.race.player().run.time == 80
 
