@@ -1,6 +1,7 @@
 // The state of the interface, and what the player can do to it.
 import ./race { Race }
 import ./skier { Steer }
+import ./slope { Row, length }
 
 // The race only moves while the screen is `racing`.
 pub type Screen = title | racing | paused | results
@@ -9,6 +10,8 @@ pub type App {
   pub readonly seed: u32,
   pub readonly race: Race,
   pub readonly screen: Screen = :title,
+  // Outside a heat, the player can look over the slope. This is the row that they've scrolled to.
+  pub readonly inspected: Row? = none,
 }
 
 pub fn App.new(seed: u32) -> App { App { seed, race: Race.new(seed) } }
@@ -17,6 +20,9 @@ pub fn App.new(seed: u32) -> App { App { seed, race: Race.new(seed) } }
 pub fn App.start_or_pause(edit self) {
   // Getting from one heat to the next moves no grain and no gate.
   claim identical(@race.hill, old @race.hill)
+
+  // The first press after a look at the slope only brings the card back.
+  if @inspected.take() is not none { return }
 
   match @screen {
     :title | :paused => @screen = :racing
@@ -43,4 +49,19 @@ pub fn App.tick(edit self) {
 }
 
 // The row of the hill to keep in view.
-pub fn App.focus(self) -> Int { @race.player().run.skier.cell().row }
+pub fn App.focus(self) -> Int { @inspected else @race.player().run.skier.cell().row }
+
+pub fn App.scroll(edit self, rows: Int) {
+  // A down key that's still held at the finish mustn't hide the results.
+  if @screen is :results and @inspected is none and rows > 0 { return }
+  if @screen is :title | :results { @inspected = (@focus() + rows).clamp(0, length - 1) }
+}
+
+pub fn App.is_race_over(self) -> Bool { @screen is :results and @race.is_over() }
+
+// Spills the same heap afresh, or the one with the next number.
+pub fn App.play_again(edit self, is_new_heap: Bool) {
+  if @is_race_over() {
+    self = App.new(if is_new_heap { @seed +% 1 } else { @seed })
+  }
+}

@@ -13,6 +13,8 @@ const tick = 10ms * tick_time
 const min_columns = 80
 const min_rows = 20
 
+const scroll_rows = 4
+
 pub fn show(edit app: App) {
   ui.with_size((columns, rows) => {
     if columns < min_columns or rows < min_rows {
@@ -37,20 +39,28 @@ fn handle_keys(edit app: App) {
   if ui.is_pressed(:char(' ')) { app.start_or_pause() }
   if ui.is_pressed(:left) or is_pressed('a') { app.steer(:left) }
   if ui.is_pressed(:right) or is_pressed('d') { app.steer(:right) }
-  if ui.is_pressed(:down) or is_pressed('s') { app.steer(:straighten) }
+  if ui.is_pressed(:up) or is_pressed('w') { app.scroll(-scroll_rows) }
+  if ui.is_pressed(:down) or is_pressed('s') {
+    if app.screen is :racing { app.steer(:straighten) } else { app.scroll(scroll_rows) }
+  }
+
+  if is_pressed('r') { app.play_again(is_new_heap: false) }
+  if is_pressed('n') { app.play_again(is_new_heap: true) }
 }
 
 fn key_help(app: App) -> Str {
+  if app.inspected is not none { return "↑ ↓ look over the slope   Space back   q quit" }
   match app.screen {
-    :title => "Space start   q quit"
+    :title => "Space start   ↑ ↓ look over the slope   q quit"
     :racing => "← → turn   ↓ point straight down   Space pause   q quit"
     :paused => "PAUSED   Space carry on   q quit"
-    :results if app.race.is_over() => "q quit"
-    :results => "Space next heat   q quit"
+    :results if app.is_race_over() => "r rematch   n new heap   ↑ ↓ look over the slope   q quit"
+    :results => "Space next heat   ↑ ↓ look over the slope   q quit"
   }
 }
 
 fn card(app: App) -> Card? {
+  if app.inspected is not none { return none }
   match app.screen {
     :title => cards.welcome()
     :racing | :paused => none  // A card would hide the next gate until the race went on.

@@ -2,6 +2,7 @@
 
 const left = "\x1b[D"
 const right = "\x1b[C"
+const up = "\x1b[A"
 const down = "\x1b[B"
 
 type Game { app: App, session: ui.Session }
@@ -71,6 +72,31 @@ test "Space starts each of three heats, and no fourth" {
 
   _ = game.press(" ")
   expect game.app.race.is_over() and game.app.screen == :results
+}
+
+test "the slope can be looked over between heats, and not during one" {
+  var game = under_way()
+  expect game.press(up) == game.press("") and game.app.inspected is none
+
+  results = game.finish_heat()
+  expect game.press(down) == results
+  expect not game.press(up).contains("Total")
+  expect game.press(up.repeat(40)).contains("S U G A R")
+  expect game.press(down.repeat(40)).contains("edge of the table")
+  expect game.press(" ") == results
+}
+
+test "only a finished race can be left for a rematch or a new heap" {
+  (key, seed) = each(("r", u32(1)), ("n", u32(2)))
+  var game = Game.new()
+  for heat in 1..=3 {
+    _ = game.press("{key} {key}")
+    expect game.app.race.heat == heat and game.app.screen == :racing
+    _ = game.finish_heat()
+  }
+
+  expect game.press(key).contains("Heap {seed}") and game.app.screen == :title
+  expect game.app.race.hill.slope.piles == App.new(seed).race.hill.slope.piles
 }
 
 test "the rules fit on the smallest screen" {
