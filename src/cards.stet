@@ -1,7 +1,7 @@
 // The cards that lie over the hill when nobody is skiing: the rules and the results.
 import extra/tui { Frame, Style }
 import ./picture
-import ./race { Race, heat_count }
+import ./race { Race, Racer, heat_count }
 import ./run { miss_penalty }
 import ./scoreboard { score_text, seconds }
 
@@ -32,12 +32,19 @@ pub fn paused() -> Card {
 fn headline(race: Race) -> Text {
   if not race.is_over() { return "After heat {race.heat} of {heat_count}" }
   winners = race.entrants.filter(entrant => race.place(entrant) == 1).map(entrant => entrant.racer)
+  announce(winners)
+}
+
+fn announce(winners: [Racer]) -> Text {
   match winners {
     [:you] => "You win the Sugar Bowl!"
     [winner] => "{winner.title} wins the Sugar Bowl"
     else => "A dead heat: {winners.map(winner => winner.title).join(" and ")}"
   }
 }
+
+expect announce([:you]) == "You win the Sugar Bowl!"
+expect announce([:pip, :you]) == "A dead heat: Pip and You"
 
 pub fn results(race: Race) -> Card {
   var heading = " ".repeat(7)

@@ -36,6 +36,14 @@ pub fn Hill.is_still(self) -> Bool {
 
 // Moves the slides on by one cell. They wipe out tracks, and bury the gates that they cover.
 pub fn Hill.slide(edit self) {
+  // No gate moves or comes back up, and one is buried only by sugar that has really piled up in it.
+  claim every i, before in old @gates {
+    @gates[i] == Gate {
+      ..before,
+      is_buried: before.is_buried or before.depth(@slope) >= gates.burial_depth,
+    }
+  }
+
   for edit mark in @marks {
     if mark.is_moving() {
       mark = if mark is :sliding { :settling } else { :bare }

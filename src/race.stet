@@ -100,6 +100,10 @@ pub fn Race.steer(edit self, steer: Steer) {
 }
 
 pub fn Race.tick(edit self) {
+  // Nothing that happens in this heat changes the score of an earlier one.
+  claim @entrants.size == old @entrants.size
+  claim every i, entrant in @entrants { entrant.earlier_heats == (old @entrants)[i].earlier_heats }
+
   for edit entrant in @entrants { entrant.tick(edit @hill, @ticks) }
   if @is_everyone_down() {
     for _ in 0..hurried_slides_per_tick { @hill.slide() }

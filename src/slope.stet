@@ -85,6 +85,9 @@ pub fn Slope.is_too_steep(self, cell: Cell) -> Bool {
 // Moves up to `grains` from one pile onto another, as a ski does.
 pub fn Slope.push(edit self, from: Cell, onto: Cell, grains: Size) {
   claim @off_table == old @off_table
+  claim every cell: Cell {
+    cell == from or cell == onto or @height(cell) == (old self).height(cell)
+  }
 
   moved = min(grains, @height(from))
   @piles[from.index()] -= moved
