@@ -11,3 +11,15 @@
 4. **I'm penalized only for a gate that I missed,** once, and never for one that's buried.
 5. **The lowest combined time wins,** over all three heats and with the penalties added.
 6. **Every heat ends.** No skier gets stuck, and every slide comes to rest.
+
+## Other rules
+- A pile has eight neighbors, and may stand 8 grains above each. One that topples sheds 2 grains to each neighbor that's more than 6 below it.
+- Walls hold the top and the sides. Grains leave only over the table's edge, below the finish, which counts as a neighbor of height 0.
+- A turn costs 5% of the skier's speed, and pushes more grains the faster it's made.
+- Brushing a toothpick counts as passing the gate.
+- A gate is buried once the sugar in it has risen 3 grains on average, and stays buried for the rest of the race.
+- Skiers start 0.7 seconds apart, each with their own clock, and pass through one another. After the first heat, the leader starts last.
+- A heat ends when everyone is down and the last slide has stopped. Slides run faster once everyone is down.
+- Times are counted in the game's ticks, to a hundredth of a second, so a slow terminal costs no time. Equal totals share a place.
+- The race pauses if the terminal becomes too small.
+- A heap's number is from 0 to 4,294,967,295. A rematch spills that heap afresh, and a new heap is the next number. Nothing is saved.
