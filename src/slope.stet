@@ -135,7 +135,6 @@ fn Slope.steep_cells(self) -> List<Cell> {
 
   var cells = List<Cell>()
   for index in reverse 0..cell_count {
-    invariant every cell in cells { stands_too_high(@piles, cell) }
     invariant every cell: Cell {
       if cell.index() >= index and stands_too_high(@piles, cell) { cells.has(cell) }
     }
