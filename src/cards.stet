@@ -31,8 +31,7 @@ pub fn paused() -> Card {
 
 fn headline(race: Race) -> Text {
   if not race.is_over() { return "After heat {race.heat} of {heat_count}" }
-  winners = race.entrants.filter(entrant => race.place(entrant) == 1).map(entrant => entrant.racer)
-  announce(winners)
+  announce(race.winners())
 }
 
 fn announce(winners: [Racer]) -> Text {
@@ -44,9 +43,13 @@ fn announce(winners: [Racer]) -> Text {
 }
 
 expect announce([:you]) == "You win the Sugar Bowl!"
+expect announce([:clove]) == "Clove wins the Sugar Bowl"
 expect announce([:pip, :you]) == "A dead heat: Pip and You"
 
 pub fn results(race: Race) -> Card {
+  // **The lowest combined time wins,** on the screen too.
+  claim if race.is_over() { result.title == announce(race.winners()) }
+
   var heading = " ".repeat(7)
   for heat in 1..=heat_count { heading.add(" Heat {heat}    ") }
 

@@ -159,6 +159,19 @@ pub fn Race.start_next_heat(edit self) {
 pub fn Race.place(self, entrant: Entrant) -> Size {
   // **The lowest combined time wins.**
   claim (result == 1) == every other in @entrants { combined_time(entrant) <= combined_time(other) }
+  claim result == 1 + @entrants.count(other => combined_time(other) < combined_time(entrant))
 
   1 + @entrants.count(other => other.total() < entrant.total())
+}
+
+// Those in first place. There's more than one only after a dead heat.
+pub fn Race.winners(self) -> List<Racer> {
+  claim every racer: Racer {
+    result.has(racer) == any entrant in @entrants {
+      entrant.racer == racer
+        and every other in @entrants { combined_time(entrant) <= combined_time(other) }
+    }
+  }
+
+  @entrants.filter(entrant => @place(entrant) == 1).map(entrant => entrant.racer)
 }

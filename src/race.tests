@@ -1,3 +1,5 @@
+import ./cards
+
 const steady = Style { reaction: 3, wobble: 0 }
 
 // Plays to the end of the heat. With no style, the player touches no key.
@@ -61,6 +63,37 @@ test "penalties count toward a place, and a tie shares it" {
 
   expect race.entrants.map(entrant => entrant.total()) == [2200, 2199, 2200, 2300]
   expect race.entrants.map(entrant => race.place(entrant)) == [2, 1, 2, 4]
+}
+
+// Rewrites the first two heats, so that each entrant's total is the one that's given for it.
+fn Race.rig_totals(edit self, total_of: fn(Racer) -> Hundredths) {
+  for edit entrant in @entrants {
+    rest = total_of(entrant.racer) - entrant.run.score().with_penalties()
+    entrant.earlier_heats = [
+      Score { time: 2000, misses: 1 },
+      Score { time: rest - 2200, misses: 0 },
+    ]
+  }
+}
+
+test "the results name the lowest combined time, whoever was best in the last heat" {
+  var race = played(1, none)
+  for (winner, title) in [
+    (Racer.pip, "Pip wins the Sugar Bowl"),
+    (:you, "You win the Sugar Bowl!"),
+    (:clove, "Clove wins the Sugar Bowl"),
+    (:mote, "Mote wins the Sugar Bowl"),
+  ] {
+    race.rig_totals(racer => if racer == winner { 19_999 } else { 20_000 })
+    card = cards.results(race)
+    expect card.title == title and card.lines[1].starts_with("1 {winner.title}")
+    expect card.lines[1].ends_with(" 199.99")
+    expect card.lines[2..5].all(line => line.starts_with("2 ") and line.ends_with(" 200.00"))
+  }
+
+  race.rig_totals(racer => if racer is :you | :mote { 19_999 } else { 20_000 })
+  tied = race.entrants.filter(entrant => entrant.racer is :you | :mote)
+  expect cards.results(race).title == "A dead heat: {tied[0].racer.title} and {tied[1].racer.title}"
 }
 
 test "the same seed and keys give the same race" {
