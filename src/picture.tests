@@ -1,3 +1,7 @@
+import random
+import ./skier { Steer }
+import ./slope { Slope, cell_count }
+
 fn whole_hill(race: Race) -> Text { draw(race, 0, length + floor_rows - first_row).text() }
 
 test "the start shows the bowl, the skiers and the first gate" {
@@ -29,4 +33,61 @@ test "a heat shows slides, and leaves tracks, verdicts and buried gates" {
   race.start_next_heat()
   buried = race.hill.gates.count(gate => gate.is_buried)
   expect buried > 0 and whole_hill(race).count("buried") == buried
+}
+
+// The places in a line of the picture where that character is.
+fn places(line: Str, wanted: Char) -> List<Int> {
+  var found = List<Int>()
+  for place, char in line.char_list() {
+    if char == wanted { found.push(place) }
+  }
+
+  found
+}
+
+// The column of the slope that's drawn at that place in a line. The wall comes first.
+fn column_at(place: Int) -> Int { (place - 1) / 2 }
+
+test "a gate's toothpicks enclose just the cells that pass it, however deep it's buried" {
+  left = each(0, 11, width - 5)
+  (depth, toothpick) = each((0, '┃'), (2, '▼'), (3, '.'))
+  standing = Gate { row: 20, left, right: left + 4 }
+  var slope = Slope.new(List.filled(cell_count, Size(50))), frame = Frame.new((columns, 3))
+  slope.push(Cell { column: 0, row: 0 }, Cell { column: left, row: 20 }, 5 * depth)
+  gate = Gate { ..standing, is_buried: depth == 3 }
+  draw_gate(edit frame, Hill(slope, [gate]), 19, gate, none)
+
+  drawn = places(frame.text().lines()[1], toothpick)
+  expect drawn.size == 2
+  for place in 1..columns - 1 {
+    expect (drawn[0] <= place <= drawn[1]) == (standing.judge(column_at(place)) is :passed)
+  }
+}
+
+// Three rows of the picture, of which the middle one has that row of the slope.
+fn lines_around(race: Race, row: Int) -> List<Text> {
+  draw(race, row, 3).text().split('\n').map(line => copy line)
+}
+
+test "the player is penalized just when the picture shows them outside the toothpicks" {
+  seed = u32(each(1..=3))
+  var race = Race.new(seed), keys = random.new(seed), gates_seen = 0
+  while not race.player().run.is_finished() {
+    if keys.chance(0.1) { race.steer(Steer.all[keys.below(3)]) }
+    before = race.player().run
+    toothpicks = places(lines_around(race, before.skier.cell().row)[2], '┃')
+    race.tick()
+
+    // A rival may hide a toothpick.
+    after = race.player().run
+    if toothpicks.size != 2 or after.skier.cell().row == before.skier.cell().row { continue }
+    [player] = places(lines_around(race, after.skier.cell().row)[1], '@') else panic("no player")
+    expect column_at(player) == after.skier.cell().column
+
+    is_between = toothpicks[0] <= player <= toothpicks[1]
+    expect after.verdicts == before.verdicts + [if is_between { :passed } else { :missed }]
+    gates_seen += 1
+  }
+
+  expect gates_seen >= 6
 }
