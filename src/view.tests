@@ -126,6 +126,40 @@ test "the results give each heat, add them up with their penalties, and name the
   expect totals.is_sorted()
 }
 
+fn number_in(word: Str?) -> Int {
+  (word else panic("no number")).replace(",", "").to_int() else panic("not a number")
+}
+
+fn number_after(screen: Str, label: Str) -> Int {
+  (_, some(rest)) = screen.cut_text(label) else panic("{label} isn't shown")
+  number_in(rest.words().first())
+}
+
+fn number_before(screen: Str, label: Str) -> Int {
+  (start, some(_)) = screen.cut_text(label) else panic("{label} isn't shown")
+  number_in(start.words().last())
+}
+
+test "the two counts of grains on the screen add up to what was spilled, all through a race" {
+  var game = Game.new((min_columns, min_rows)), screen = game.screen()
+  spilled = game.app.race.hill.slope.piles.sum()
+  expect number_after(screen, "On slope") == spilled and number_after(screen, "Off table") == 0
+
+  for _ in 1..=3 {
+    _ = game.press(" ")
+    while game.app.screen is :racing {
+      for _ in 0..50 { game.app.tick() }
+      screen = game.screen()
+      expect number_after(screen, "On slope") == game.app.race.hill.slope.piles.sum()
+      expect number_after(screen, "On slope") + number_after(screen, "Off table") == spilled
+    }
+
+    expect number_before(screen, "grains off the table") == number_after(screen, "Off table")
+  }
+
+  expect number_after(screen, "Off table") > 0
+}
+
 test "the race pauses if the terminal becomes too small" {
   var game = under_way()
   game.session.resize((60, 24))
