@@ -42,12 +42,25 @@ pub fn Run.steer(edit self, steer: Steer, edit hill: Hill) {
   if @is_under_way() { hill.turn(edit @skier, steer) }
 }
 
+// Whether a skier who goes evenly from one y to another in a tick has finished that far into it.
+spec fn is_over_line(from: Int, to: Int, hundredths: Int) -> Bool {
+  from * tick_time + (to - from) * hundredths >= finish_row * cell_units * tick_time
+}
+
 pub fn Run.tick(edit self, edit hill: Hill) {
   // The clock runs only between the start and the finish, and the skier keeps going down.
   claim if (old self).is_under_way() {
     @skier.y > old @skier.y and old @time < @time <= old @time + tick_time
   } else {
     @skier == old @skier and @score() == (old self).score()
+  }
+
+  // A tick counts in full, but for the last, which counts up to the first hundredth of a second at
+  // which the skier is over the line.
+  claim if (old self).is_under_way() and not @is_finished() { @time == old @time + tick_time }
+  claim if (old self).is_under_way() and @is_finished() {
+    is_over_line(old @skier.y, @skier.y, @time - old @time)
+      and not is_over_line(old @skier.y, @skier.y, @time - old @time - 1)
   }
 
   // **A penalty is only for a gate that was missed,** and each gate is judged once.

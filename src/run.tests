@@ -35,3 +35,16 @@ test "nothing moves before the start or after the finish" {
   run.tick(edit hill)
   expect run == finished and hill.slope.piles == hill.slope.spilled
 }
+
+test "a finish is timed to the hundredth, between two ticks" {
+  var hill = level_hill([]), run = Run.new(14, 0), ticks = 0, from = 0
+  while not run.is_finished() {
+    from = run.skier.y
+    run.tick(edit hill)
+    ticks += 1
+  }
+
+  // The line is 158 into a stride of 243, which is 3.25 of that tick's 5 hundredths.
+  expect (finish_row * cell_units - from, run.skier.y - from) == (158, 243)
+  expect run.time == 5 * (ticks - 1) + 4
+}

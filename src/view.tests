@@ -62,6 +62,21 @@ test "a pause stops the clock, the skis and the sugar" {
   expect game.app.race.player().run.time == 180
 }
 
+test "the clock keeps real time, and a terminal that stalls costs none" {
+  var game = under_way()
+  start = game.app.race.player().run.time
+  for _ in 0..100 {
+    game.session.advance(10ms)
+    _ = game.screen()
+  }
+
+  expect game.app.race.player().run.time == start + 100
+
+  game.session.advance(3s)
+  _ = game.screen()
+  expect game.app.race.player().run.time == start + 105
+}
+
 test "Space starts each of three heats, and no fourth" {
   var game = Game.new()
   for heat in 1..=3 {
