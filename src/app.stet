@@ -13,6 +13,10 @@ pub type App {
   // Outside a heat, the player can look over the slope. This is the row that they've scrolled to.
   pub readonly inspected: Row? = none,
 }
+  // Until there's a new race, the hill changes only while a heat is being skied.
+  claim every method except [play_again] {
+    old @screen is :racing or identical(@race.hill, old @race.hill)
+  }
 
 pub fn App.new(seed: u32) -> App { App { seed, race: Race.new(seed) } }
 

@@ -3,7 +3,7 @@ import random { Rng }
 import ./gates { Gate }
 import ./heap
 import ./skier { Heading, Skier, Steer }
-import ./slope { Cell, Slope, cell_count }
+import ./slope { Cell, Slope, cell_count, has_only_toppled }
 
 // A cell that has just toppled is `sliding`, and after one more step it's `settling`.
 pub type Mark = bare | track(Heading) | sliding | settling
@@ -17,6 +17,9 @@ pub type Hill { pub readonly slope: Slope, pub readonly gates: List<Gate>, marks
   claim every method {
     @slope.spilled == old @slope.spilled and @gates.size == old @gates.size
   }
+
+  // **Nothing is smoothed over.** Only a turn or a toppling pile moves a grain.
+  claim every method except [turn] { has_only_toppled(old @slope, @slope) }
 
 pub fn Hill.new(slope: Slope, gates: List<Gate>) -> Hill {
   Hill { slope, gates, marks: List.filled(cell_count, Mark.bare) }
@@ -36,6 +39,8 @@ pub fn Hill.is_still(self) -> Bool {
 
 // Moves the slides on by one cell. They wipe out tracks, and bury the gates that they cover.
 pub fn Hill.slide(edit self) {
+  claim if old @slope.is_at_rest() { identical(@slope, old @slope) }
+
   // No gate moves or comes back up, and one is buried only by sugar that has really piled up in it.
   claim every i, before in old @gates {
     @gates[i] == Gate {
@@ -65,11 +70,16 @@ fn Hill.carries(self, skier: Cell) -> Bool {
   moving >= cells_to_carry
 }
 
-pub fn Hill.turn(edit self, edit skier: Skier, steer: Steer) { skier.turn(steer, edit @slope) }
+pub fn Hill.turn(edit self, edit skier: Skier, steer: Steer) {
+  claim if skier.heading == (old skier).heading { identical(self, old self) }
+
+  skier.turn(steer, edit @slope)
+}
 
 // Moves a skier for one tick, leaving a track in each row.
 pub fn Hill.glide(edit self, edit skier: Skier) {
   require skier.cell().row < gates.finish_row
+  claim identical(@slope, old @slope) and @gates == old @gates
 
   from = skier.cell()
   skier.glide(@slope, @carries(from))

@@ -31,6 +31,18 @@ test "a slide comes to rest, and buries the gate at the foot of its pitch" {
   expect hill.gates.map(gate => gate.is_buried) == [true, false]
 }
 
+test "gliding over loose heaps and ruts moves no grain" {
+  var hill = pitch_and_shelf(), skier = Skier.new(14)
+  for row in 0..40 {
+    (here, beside) = (Cell { column: 14, row }, Cell { column: 15, row })
+    if row % 2 == 0 { hill.slope.push(beside, here, 5) } else { hill.slope.push(here, beside, 5) }
+  }
+
+  disturbed = hill.slope.piles
+  while skier.cell().row < 40 { hill.glide(edit skier) }
+  expect hill.slope.piles == disturbed
+}
+
 test "a track stays until a slide wipes it out" {
   var hill = pitch_and_shelf(), skier = Skier.new(14)
   while skier.cell().row < 12 { hill.glide(edit skier) }

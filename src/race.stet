@@ -56,6 +56,8 @@ spec fn combined_time(entrant: Entrant) -> Int {
 }
 
 fn Entrant.tick(edit self, edit hill: Hill, tick: Size) {
+  claim if @run.skier.heading == old @run.skier.heading { identical(hill.slope, (old hill).slope) }
+
   if @pilot is some(pilot) and pilot.choose(@run.skier, hill.gates, tick) is some(steer) {
     @run.steer(steer, edit hill)
   }
@@ -75,6 +77,7 @@ pub type Race {
 }
   // The hill is never swapped, so the slope's count of its grains covers the whole race.
   claim every method { @hill.slope.spilled == old @hill.slope.spilled }
+  claim every method except [steer, tick] { identical(@hill, old @hill) }
 
 pub fn Race.new(seed: u32) -> Race {
   var rng = random.new(seed)
@@ -93,7 +96,14 @@ pub fn Race.player(self) -> read Entrant {
   @entrants.first_where(entrant => entrant.racer is :you) else panic("the player is in every heat")
 }
 
+spec fn has_nobody_turned(before: [Entrant], after: [Entrant]) -> Bool {
+  after.size == before.size
+    and every i in 0..before.size { after[i].run.skier.heading == before[i].run.skier.heading }
+}
+
 pub fn Race.steer(edit self, steer: Steer) {
+  claim if has_nobody_turned(old @entrants, @entrants) { identical(@hill, old @hill) }
+
   for edit entrant in @entrants {
     if entrant.racer is :you { entrant.run.steer(steer, edit @hill) }
   }
@@ -104,9 +114,26 @@ pub fn Race.tick(edit self) {
   claim @entrants.size == old @entrants.size
   claim every i, entrant in @entrants { entrant.earlier_heats == (old @entrants)[i].earlier_heats }
 
-  for edit entrant in @entrants { entrant.tick(edit @hill, @ticks) }
+  // **Nothing is smoothed over.** Sugar that's at rest stays where it is until somebody turns.
+  claim if (old @hill).slope.is_at_rest() and has_nobody_turned(old @entrants, @entrants) {
+    identical(@hill.slope, old @hill.slope)
+  }
+
+  for done, edit entrant in @entrants {
+    invariant if has_nobody_turned((old @entrants)[..done], @entrants[..done]) {
+      identical(@hill.slope, old @hill.slope)
+    }
+
+    entrant.tick(edit @hill, @ticks)
+  }
+
+  spec before_slides = @hill
   if @is_everyone_down() {
-    for _ in 0..hurried_slides_per_tick { @hill.slide() }
+    for _ in 0..hurried_slides_per_tick {
+      invariant if before_slides.slope.is_at_rest() { identical(@hill.slope, before_slides.slope) }
+
+      @hill.slide()
+    }
   } else if @ticks % ticks_per_slide == 0 {
     @hill.slide()
   }

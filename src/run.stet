@@ -38,6 +38,7 @@ pub fn Run.score(self) -> Score {
 
 pub fn Run.steer(edit self, steer: Steer, edit hill: Hill) {
   claim @score() == (old self).score()
+  claim if @skier.heading == old @skier.heading { identical(hill, old hill) }
 
   if @is_under_way() { hill.turn(edit @skier, steer) }
 }
@@ -48,6 +49,10 @@ spec fn is_over_line(from: Int, to: Int, hundredths: Int) -> Bool {
 }
 
 pub fn Run.tick(edit self, edit hill: Hill) {
+  // Gliding moves no grain and no gate.
+  claim identical(hill.slope, (old hill).slope) and hill.gates == (old hill).gates
+  claim @skier.heading == old @skier.heading
+
   // The clock runs only between the start and the finish, and the skier keeps going down.
   claim if (old self).is_under_way() {
     @skier.y > old @skier.y and old @time < @time <= old @time + tick_time

@@ -67,6 +67,15 @@ pub fn Skier.stride(self, heading: Heading) -> (Int, Int) {
 pub fn Skier.turn(edit self, steer: Steer, edit slope: Slope) {
   claim @y == old @y and slope.spilled == (old slope).spilled
 
+  // A key that doesn't turn the skis does nothing, and one that does moves only the sugar that's
+  // just behind them.
+  claim if @heading == old @heading { self == old self and identical(slope, old slope) }
+  claim slope.off_table == (old slope).off_table
+  claim every cell: Cell {
+    slope.height(cell) == (old slope).height(cell)
+      or cell.row == @cell().row - 1 and -1 <= cell.column - @cell().column <= 1
+  }
+
   heading = @heading.after(steer)
   if heading == @heading { return }
 

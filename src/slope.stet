@@ -41,6 +41,9 @@ pub type Slope {
   claim @piles.sum() + @off_table == @spilled.sum()
   claim every method { @spilled == old @spilled }
 
+  // **Nothing is smoothed over.** `shed` is a part of toppling, and main.stet limits who calls it.
+  claim every method except [push, shed] { has_only_toppled(old self, self) }
+
 // The spec's rule for toppling. The floor beyond the table's edge counts as a neighbor of height 0.
 pub spec fn stands_too_high(piles: [Size], cell: Cell) -> Bool {
   height = piles[cell.row * width + cell.column]
@@ -53,6 +56,17 @@ pub spec fn stands_too_high(piles: [Size], cell: Cell) -> Bool {
   }
 }
 
+// Grains have left only the piles that stood too high.
+pub spec fn has_only_toppled(before: Slope, after: Slope) -> Bool {
+  every cell: Cell {
+    if after.height(cell) < before.height(cell) { stands_too_high(before.piles, cell) }
+  }
+}
+
+spec fn touches(cell: Cell, other: Cell) -> Bool {
+  -1 <= cell.column - other.column <= 1 and -1 <= cell.row - other.row <= 1
+}
+
 spec fn energy(piles: [Size]) -> Int { piles.sum(height => height * height) }
 
 pub fn Slope.new(piles: List<Size>) -> Slope {
@@ -62,7 +76,11 @@ pub fn Slope.new(piles: List<Size>) -> Slope {
   Slope { piles, spilled: piles }
 }
 
-pub fn Slope.height(self, cell: Cell) -> Size { @piles[cell.index()] }
+pub fn Slope.height(self, cell: Cell) -> Size {
+  claim result == @piles[cell.row * width + cell.column]
+
+  @piles[cell.index()]
+}
 
 // How many grains deeper the sugar is than when it was spilled. It's negative in a rut.
 pub fn Slope.gain(self, cell: Cell) -> Int { @piles[cell.index()] - @spilled[cell.index()] }
@@ -89,6 +107,8 @@ pub fn Slope.push(edit self, from: Cell, onto: Cell, grains: Size) {
     cell == from or cell == onto or @height(cell) == (old self).height(cell)
   }
 
+  claim if from != onto { @height(from) == max((old self).height(from) - grains, 0) }
+
   moved = min(grains, @height(from))
   @piles[from.index()] -= moved
   @piles[onto.index()] += moved
@@ -99,6 +119,11 @@ fn Slope.topple(edit self, cell: Cell) -> Bool {
   claim result == stands_too_high(old @piles, cell)
   claim if result { energy(@piles) < energy(old @piles) } else { identical(self, old self) }
   claim every i in 0..cell_count { i == cell.index() or @piles[i] >= (old @piles)[i] }
+  claim every other: Cell {
+    touches(cell, other) or @height(other) == (old self).height(other)
+  }
+
+  claim cell.row == length - 1 or @off_table == old @off_table
 
   if not @is_too_steep(cell) { return false }
 
@@ -111,6 +136,11 @@ fn Slope.topple(edit self, cell: Cell) -> Bool {
 fn Slope.shed(edit self, cell: Cell, across: Int, down: Int) {
   require -1 <= across <= 1 and -1 <= down <= 1
   claim every i in 0..cell_count { i == cell.index() or @piles[i] >= (old @piles)[i] }
+  claim every other: Cell {
+    touches(cell, other) or @height(other) == (old self).height(other)
+  }
+
+  claim cell.row == length - 1 or @off_table == old @off_table
   claim if (old self).drop(cell, across, down) > running_step {
     energy(@piles) < energy(old @piles)
   } else {
@@ -158,6 +188,21 @@ pub fn Slope.slide(edit self) -> List<Cell> {
   // **A pile topples only when it's too steep.**
   claim every cell: Cell {
     if @height(cell) < (old self).height(cell) { stands_too_high(old @piles, cell) }
+  }
+
+  // Its grains land beside it, or fall off the table from the last row. None passes a wall.
+  claim every cell: Cell {
+    if @height(cell) > (old self).height(cell) {
+      any source: Cell {
+        touches(source, cell) and stands_too_high(old @piles, source)
+      }
+    }
+  }
+
+  claim if @off_table != old @off_table {
+    any source: Cell {
+      source.row == length - 1 and stands_too_high(old @piles, source)
+    }
   }
 
   // **Every slide comes to rest,** since energy can't fall below 0.
