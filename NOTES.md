@@ -17,7 +17,7 @@
 - Walls hold the top and the sides. Grains leave only over the table's edge, below the finish, which counts as a neighbor of height 0.
 - A turn costs 5% of the skier's speed, and pushes more grains the faster it's made.
 - Brushing a toothpick counts as passing the gate.
-- A gate is buried once the sugar in it has risen 3 grains on average, and stays buried for the rest of the race.
+- A gate is buried once the sugar in it has risen 3 grains on average, whether a slide or a turn put it there, and stays buried for the rest of the race.
 - Skiers start 0.7 seconds apart, each with their own clock, and pass through one another. After the first heat, the leader starts last.
 - A heat ends when everyone is down and the last slide has stopped. Slides run faster once everyone is down.
 - Times are counted in the game's ticks, to a hundredth of a second, so a slow terminal costs no time. Equal totals share a place.

@@ -29,16 +29,35 @@ pub fn plant(edit rng: Rng) -> List<Gate> {
   gates
 }
 
+// The rule for burial: from one toothpick to the other, the sugar has risen 3 grains on average.
+pub spec fn is_covered(gate: Gate, slope: Slope) -> Bool {
+  risen(slope, gate.row, gate.left, gate.right + 1) >= 3 * (gate.right + 1 - gate.left)
+}
+
+spec fn risen(slope: Slope, row: Row, from: Int, to: Int) -> Int {
+  range_list(from, to).sum(column => {
+    (slope.piles.get(row * width + column) else 0)
+      - (slope.spilled.get(row * width + column) else 0)
+  })
+}
+
 // How far the sugar has risen in the gate, in whole grains.
 pub fn Gate.depth(self, slope: Slope) -> Int {
+  claim (result >= burial_depth) == is_covered(self, slope)
+
   var gain = 0
-  for column in @left..=@right { gain += slope.gain(Cell { column, row: @row }) }
+  for column in @left..@right + 1 {
+    invariant gain == risen(slope, @row, @left, column)
+
+    gain += slope.gain(Cell { column, row: @row })
+  }
+
   gain.floor_div(@right - @left + 1)
 }
 
 // A gate stays buried even if the sugar moves on, so that it can't reappear in front of a skier.
 pub fn Gate.bury_if_covered(edit self, slope: Slope) {
-  claim self == Gate { ..old self, is_buried: old @is_buried or @depth(slope) >= burial_depth }
+  claim self == Gate { ..old self, is_buried: old @is_buried or is_covered(old self, slope) }
 
   if @depth(slope) >= burial_depth { @is_buried = true }
 }
@@ -46,6 +65,7 @@ pub fn Gate.bury_if_covered(edit self, slope: Slope) {
 // Judges a skier who reaches the gate's row in that column. Brushing a toothpick counts as a pass.
 pub fn Gate.judge(self, column: Column) -> Verdict {
   claim (result is :missed) == (not @is_buried and (column < @left or column > @right))
+  claim (result is :buried) == @is_buried
 
   if @is_buried { return :buried }
   if @left <= column <= @right { :passed } else { :missed }

@@ -1,6 +1,6 @@
 // All that the heats share: the sugar, the gates, and the marks that skis and slides have left.
 import random { Rng }
-import ./gates { Gate }
+import ./gates { Gate, is_covered }
 import ./heap
 import ./skier { Heading, Skier, Steer }
 import ./slope { Cell, Slope, cell_count, has_only_toppled }
@@ -21,7 +21,26 @@ pub type Hill { pub readonly slope: Slope, pub readonly gates: List<Gate>, marks
   // **Nothing is smoothed over.** Only a turn or a toppling pile moves a grain.
   claim every method except [turn] { has_only_toppled(old @slope, @slope) }
 
-pub fn Hill.new(slope: Slope, gates: List<Gate>) -> Hill {
+  // No gate moves or comes back up, and one is buried just when sugar has really piled up in it.
+  claim every gate in @gates { gate.is_buried or not is_covered(gate, @slope) }
+  claim every method { are_buried_by(@slope, old @gates, @gates) }
+
+spec fn are_buried_by(slope: Slope, before: [Gate], after: [Gate]) -> Bool {
+  after.size == before.size and every i, gate in before {
+    after[i] == Gate { ..gate, is_buried: gate.is_buried or is_covered(gate, slope) }
+  }
+}
+
+// This has to follow anything that moves a grain.
+fn bury_covered(edit gates: List<Gate>, slope: Slope) {
+  claim are_buried_by(slope, old gates, gates)
+  claim every gate in gates { gate.is_buried or not is_covered(gate, slope) }
+
+  for edit gate in gates { gate.bury_if_covered(slope) }
+}
+
+pub fn Hill.new(slope: Slope, take gates: List<Gate>) -> Hill {
+  bury_covered(edit gates, slope)
   Hill { slope, gates, marks: List.filled(cell_count, Mark.bare) }
 }
 
@@ -41,14 +60,6 @@ pub fn Hill.is_still(self) -> Bool {
 pub fn Hill.slide(edit self) {
   claim if old @slope.is_at_rest() { identical(@slope, old @slope) }
 
-  // No gate moves or comes back up, and one is buried only by sugar that has really piled up in it.
-  claim every i, before in old @gates {
-    @gates[i] == Gate {
-      ..before,
-      is_buried: before.is_buried or before.depth(@slope) >= gates.burial_depth,
-    }
-  }
-
   for edit mark in @marks {
     if mark.is_moving() {
       mark = if mark is :sliding { :settling } else { :bare }
@@ -56,7 +67,7 @@ pub fn Hill.slide(edit self) {
   }
 
   for cell in @slope.slide() { @marks[cell.index()] = :sliding }
-  for edit gate in @gates { gate.bury_if_covered(@slope) }
+  bury_covered(edit @gates, @slope)
 }
 
 fn Hill.carries(self, skier: Cell) -> Bool {
@@ -74,6 +85,7 @@ pub fn Hill.turn(edit self, edit skier: Skier, steer: Steer) {
   claim if skier.heading == (old skier).heading { identical(self, old self) }
 
   skier.turn(steer, edit @slope)
+  bury_covered(edit @gates, @slope)
 }
 
 // Moves a skier for one tick, leaving a track in each row.

@@ -31,6 +31,24 @@ test "a slide comes to rest, and buries the gate at the foot of its pitch" {
   expect hill.gates.map(gate => gate.is_buried) == [true, false]
 }
 
+test "a turn that fills a gate buries it at once" {
+  var slope = Slope.new(List.filled(cell_count, Size(20))), skier = Skier.new(11)
+  for column in 12..=16 {
+    slope.push(
+      Cell { column, row: 100 },
+      Cell { column, row: 20 },
+      if column == 12 { 2 } else { 3 },
+    )
+  }
+
+  var hill = Hill(slope, [Gate { row: 20, left: 12, right: 16 }])
+  while skier.cell().row < 21 { hill.glide(edit skier) }
+  expect not hill.gates[0].is_buried  // It's one grain short.
+
+  hill.turn(edit skier, :left)
+  expect hill.gates[0].depth(hill.slope) == 3 and hill.gates[0].is_buried
+}
+
 test "gliding over loose heaps and ruts moves no grain" {
   var hill = pitch_and_shelf(), skier = Skier.new(14)
   for row in 0..40 {
