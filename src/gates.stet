@@ -1,5 +1,6 @@
 // The toothpick gates: where they stand, when they're buried, and who has missed one.
 import random { Rng }
+import ./skier { start_row }
 import ./slope { Cell, Column, Row, Slope, length, width }
 
 pub const finish_row = length - 6
@@ -16,10 +17,21 @@ pub data Gate { row: Row, left: Column, right: Column, is_buried: Bool = false }
 
 pub type Verdict = passed | missed | buried
 
+// The gates are in order between the start and the finish, and no two share a row.
+pub spec fn is_course(gates: [Gate]) -> Bool {
+  every i, gate in gates {
+    start_row < gate.row <= finish_row and every earlier in 0..i { gates[earlier].row < gate.row }
+  }
+}
+
 // Plants gates from the top down, on alternate sides of the middle.
 pub fn plant(edit rng: Rng) -> List<Gate> {
+  claim is_course(result)
+
   var gates = List<Gate>(), row = first_gate_row, side = if rng.chance(0.5) { 1 } else { -1 }
   while row <= last_gate_row {
+    invariant is_course(gates) and row >= first_gate_row and every gate in gates { gate.row < row }
+
     left = (width - gate_cells) / 2 + side * rng.between(2, 5)
     gates.push(Gate { row, left, right: left + gate_cells - 1 })
     row += rng.between(9, 12)

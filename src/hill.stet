@@ -1,6 +1,6 @@
 // All that the heats share: the sugar, the gates, and the marks that skis and slides have left.
 import random { Rng }
-import ./gates { Gate, is_covered }
+import ./gates { Gate, is_course, is_covered }
 import ./heap
 import ./skier { Heading, Skier, Steer }
 import ./slope { Cell, Slope, cell_count, has_only_toppled }
@@ -14,6 +14,7 @@ const cells_to_carry = 3
 type Marks = List<Mark> where it.size == cell_count
 
 pub type Hill { pub readonly slope: Slope, pub readonly gates: List<Gate>, marks: Marks }
+  claim is_course(@gates)
   claim every method {
     @slope.spilled == old @slope.spilled and @gates.size == old @gates.size
   }
@@ -40,6 +41,8 @@ fn bury_covered(edit gates: List<Gate>, slope: Slope) {
 }
 
 pub fn Hill.new(slope: Slope, take gates: List<Gate>) -> Hill {
+  proved require is_course(gates)
+
   bury_covered(edit gates, slope)
   Hill { slope, gates, marks: List.filled(cell_count, Mark.bare) }
 }

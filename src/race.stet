@@ -1,5 +1,6 @@
 // A race: four skiers share one hill for three heats, and the lowest combined time wins.
 import random { Rng }
+import ./gates { finish_row }
 import ./hill { Hill }
 import ./pilot { Pilot, Style }
 import ./run { Hundredths, Run, Score }
@@ -56,6 +57,7 @@ spec fn combined_time(entrant: Entrant) -> Int {
 }
 
 fn Entrant.tick(edit self, edit hill: Hill, tick: Size) {
+  claim if (old @run).has_judged((old hill).gates) { @run.has_judged(hill.gates) }
   claim if @run.skier.heading == old @run.skier.heading { identical(hill.slope, (old hill).slope) }
 
   if @pilot is some(pilot) and pilot.choose(@run.skier, hill.gates, tick) is some(steer) {
@@ -79,6 +81,13 @@ pub type Race {
   claim every method { @hill.slope.spilled == old @hill.slope.spilled }
   claim every method except [steer, tick] { identical(@hill, old @hill) }
 
+  // Nobody drops out, and everyone is scored for each heat and judged at each gate.
+  claim every racer: Racer {
+    any entrant in @entrants { entrant.racer == racer }
+  }
+  claim every entrant in @entrants { entrant.earlier_heats.size == @heat - 1 }
+  claim every entrant in @entrants { entrant.run.has_judged(@hill.gates) }
+
 pub fn Race.new(seed: u32) -> Race {
   var rng = random.new(seed)
   hill = Hill.spill(edit rng)
@@ -89,6 +98,7 @@ pub fn Race.new(seed: u32) -> Race {
     pilot: racer.pilot(hill, edit rng),
   })
 
+  prove every racer: Racer { entrants[Int(racer)].racer == racer }
   Race { hill, entrants, rng }
 }
 
@@ -144,9 +154,22 @@ pub fn Race.tick(edit self) {
 fn Race.is_everyone_down(self) -> Bool { @entrants.all(entrant => entrant.run.is_finished()) }
 
 // A heat lasts until the last slide has stopped, so there's nothing to tidy up after it.
-pub fn Race.is_heat_over(self) -> Bool { @is_everyone_down() and @hill.is_still() }
+pub fn Race.is_heat_over(self) -> Bool {
+  claim if result {
+    @hill.slope.is_at_rest() and every entrant in @entrants {
+      entrant.run.skier.cell().row >= finish_row and entrant.run.verdicts.size == @hill.gates.size
+    }
+  }
 
-pub fn Race.is_over(self) -> Bool { @heat == heat_count and @is_heat_over() }
+  @is_everyone_down() and @hill.is_still()
+}
+
+pub fn Race.is_over(self) -> Bool {
+  // A winner has skied all three heats.
+  claim result == (@is_heat_over() and @entrants.all(entrant => entrant.earlier_heats.size == 2))
+
+  @heat == heat_count and @is_heat_over()
+}
 
 // The leader starts last, and so has nobody else's slides behind to ride.
 pub fn Race.start_next_heat(edit self) {

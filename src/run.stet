@@ -1,5 +1,5 @@
 // One skier's trip from the start to the finish: its clock, and how each gate was judged.
-import ./gates { Verdict, finish_row }
+import ./gates { Gate, Verdict, finish_row }
 import ./hill { Hill }
 import ./skier { Skier, Steer, cell_units }
 import ./slope { Column }
@@ -21,6 +21,13 @@ pub type Run {
   // One for each gate that the skier has reached, from the top.
   pub readonly verdicts: List<Verdict> = [],
 }
+  claim every method except [tick] { @time == old @time and @verdicts == old @verdicts }
+
+// The run has one verdict for each gate that the skier has reached, and no others.
+pub spec fn Run.has_judged(self, gates: [Gate]) -> Bool {
+  @verdicts.size <= gates.size
+    and every i, gate in gates { (i < @verdicts.size) == (gate.row * cell_units <= @skier.y) }
+}
 
 pub fn Run.new(column: Column, ticks_to_start: Size) -> Run {
   Run { skier: Skier.new(column), ticks_to_start }
@@ -38,6 +45,7 @@ pub fn Run.score(self) -> Score {
 
 pub fn Run.steer(edit self, steer: Steer, edit hill: Hill) {
   claim @score() == (old self).score()
+  claim if (old self).has_judged((old hill).gates) { @has_judged(hill.gates) }
   claim if @skier.heading == old @skier.heading { identical(hill, old hill) }
 
   if @is_under_way() { hill.turn(edit @skier, steer) }
@@ -75,6 +83,12 @@ pub fn Run.tick(edit self, edit hill: Hill) {
     @verdicts == old @verdicts + [gate.judge(@skier.cell().column)]
   } else {
     @verdicts == old @verdicts
+  }
+
+  // No gate is skipped, or judged from further down the slope.
+  claim if (old self).has_judged(hill.gates) {
+    @has_judged(hill.gates)
+      and every i in old @verdicts.size..@verdicts.size { hill.gates[i].row == @skier.cell().row }
   }
 
   if @is_finished() { return }

@@ -3,6 +3,7 @@
 import ./slope { Cell, Column, Slope, length, width }
 
 pub const cell_units = 1000
+pub const start_row = 1
 
 // `across` and `down` are the hundredths of the skier's speed that go each way, and `carried` is
 // the hundredths of a ride that the skis take. A hard turn digs in, so that a skier can leave a
@@ -45,7 +46,7 @@ type Y = Int where 0 <= it < length * cell_units
 
 pub type Skier {
   pub readonly x: X,
-  pub readonly y: Y = cell_units,
+  pub readonly y: Y = start_row * cell_units,
   pub readonly heading: Heading = :straight,
   pub readonly speed: Speed = min_speed,
   // What a slide adds, straight down the slope.
