@@ -18,6 +18,9 @@ pub type App {
     old @screen is :racing or identical(@race.hill, old @race.hill)
   }
 
+  // The results are never shown early.
+  claim if @screen is :results { @race.is_heat_over() }
+
 pub fn App.new(seed: u32) -> App { App { seed, race: Race.new(seed) } }
 
 // Starts, pauses or resumes a heat. It leaves the final results up.

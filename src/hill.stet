@@ -3,7 +3,7 @@ import random { Rng }
 import ./gates { Gate, is_course, is_covered }
 import ./heap
 import ./skier { Heading, Skier, Steer }
-import ./slope { Cell, Slope, cell_count, has_only_toppled }
+import ./slope { Cell, Slope, cell_count, energy, has_only_toppled }
 
 // A cell that has just toppled is `sliding`, and after one more step it's `settling`.
 pub type Mark = bare | track(Heading) | sliding | settling
@@ -59,9 +59,24 @@ pub fn Hill.is_still(self) -> Bool {
   not @marks.any(mark => mark.is_moving()) and @slope.is_at_rest()
 }
 
+// No more steps than this are left until the hill is still. The marks outlast the sugar by two.
+pub spec fn Hill.unrest(self) -> Int {
+  claim result >= 0
+
+  3 * energy(@slope.piles) + steps_to_fade(@marks)
+}
+
+spec fn steps_to_fade(marks: [Mark]) -> Int {
+  if marks.has(:sliding) { 2 } else if marks.has(:settling) { 1 } else { 0 }
+}
+
 // Moves the slides on by one cell. They wipe out tracks, and bury the gates that they cover.
 pub fn Hill.slide(edit self) {
   claim if old @slope.is_at_rest() { identical(@slope, old @slope) }
+
+  // **Every slide comes to rest,** and stays there.
+  claim if (old self).is_still() { @is_still() } else { @unrest() < (old self).unrest() }
+  claim @unrest() <= (old self).unrest()
 
   for edit mark in @marks {
     if mark.is_moving() {

@@ -59,6 +59,11 @@ spec fn combined_time(entrant: Entrant) -> Int {
 fn Entrant.tick(edit self, edit hill: Hill, tick: Size) {
   claim if (old @run).has_judged((old hill).gates) { @run.has_judged(hill.gates) }
   claim if @run.skier.heading == old @run.skier.heading { identical(hill.slope, (old hill).slope) }
+  claim if (old @run).is_finished() {
+    identical(@run, old @run) and identical(hill, old hill)
+  } else {
+    @run.way_to_go() < (old @run).way_to_go()
+  }
 
   if @pilot is some(pilot) and pilot.choose(@run.skier, hill.gates, tick) is some(steer) {
     @run.steer(steer, edit hill)
@@ -111,7 +116,16 @@ spec fn has_nobody_turned(before: [Entrant], after: [Entrant]) -> Bool {
     and every i in 0..before.size { after[i].run.skier.heading == before[i].run.skier.heading }
 }
 
+pub spec fn Race.way_to_go(self) -> Int {
+  claim result >= 0
+
+  @entrants.sum(entrant => entrant.run.way_to_go())
+}
+
 pub fn Race.steer(edit self, steer: Steer) {
+  // No key holds anyone back, or keeps a heat going once everyone is down.
+  claim @way_to_go() == (old self).way_to_go()
+  claim if (old self).way_to_go() == 0 { identical(@hill, old @hill) }
   claim if has_nobody_turned(old @entrants, @entrants) { identical(@hill, old @hill) }
 
   for edit entrant in @entrants {
@@ -129,7 +143,15 @@ pub fn Race.tick(edit self) {
     identical(@hill.slope, old @hill.slope)
   }
 
+  // **Every heat ends.** First the skiers get down, and then the hill settles.
+  claim if (old self).way_to_go() > 0 {
+    @way_to_go() < (old self).way_to_go()
+  } else {
+    @way_to_go() == 0 and (@is_heat_over() or @hill.unrest() < (old @hill).unrest())
+  }
+
   for done, edit entrant in @entrants {
+    invariant if (old self).is_everyone_down() { identical(@hill, old @hill) }
     invariant if has_nobody_turned((old @entrants)[..done], @entrants[..done]) {
       identical(@hill.slope, old @hill.slope)
     }
@@ -137,9 +159,23 @@ pub fn Race.tick(edit self) {
     entrant.tick(edit @hill, @ticks)
   }
 
+  prove every i, before in old @entrants {
+    if before.run.is_finished() {
+      identical(@entrants[i].run, before.run)
+    } else {
+      @entrants[i].run.way_to_go() < before.run.way_to_go()
+    }
+  }
+
+  prove if (old self).way_to_go() > 0 { @way_to_go() < (old self).way_to_go() }
+  prove ((old self).way_to_go() == 0) == (old self).is_everyone_down()
+  prove if (old self).is_everyone_down() { @is_everyone_down() and identical(@hill, old @hill) }
+
   spec before_slides = @hill
   if @is_everyone_down() {
-    for _ in 0..hurried_slides_per_tick {
+    for steps in 0..hurried_slides_per_tick {
+      invariant @hill.unrest() <= before_slides.unrest()
+      invariant steps == 0 or @hill.is_still() or @hill.unrest() < before_slides.unrest()
       invariant if before_slides.slope.is_at_rest() { identical(@hill.slope, before_slides.slope) }
 
       @hill.slide()

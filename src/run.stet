@@ -39,12 +39,18 @@ pub fn Run.is_finished(self) -> Bool { @skier.cell().row >= finish_row }
 
 pub fn Run.is_under_way(self) -> Bool { @ticks_to_start == 0 and not @is_finished() }
 
+// No more ticks than this are left until the skier is down.
+pub spec fn Run.way_to_go(self) -> Int {
+  if @is_finished() { 0 } else { @ticks_to_start + finish_row * cell_units - @skier.y }
+}
+
 pub fn Run.score(self) -> Score {
   Score { time: @time, misses: @verdicts.count(verdict => verdict is :missed) }
 }
 
 pub fn Run.steer(edit self, steer: Steer, edit hill: Hill) {
-  claim @score() == (old self).score()
+  claim @score() == (old self).score() and @way_to_go() == (old self).way_to_go()
+  claim if (old self).is_finished() { identical(self, old self) }
   claim if (old self).has_judged((old hill).gates) { @has_judged(hill.gates) }
   claim if @skier.heading == old @skier.heading { identical(hill, old hill) }
 
@@ -66,6 +72,12 @@ pub fn Run.tick(edit self, edit hill: Hill) {
     @skier.y > old @skier.y and old @time < @time <= old @time + tick_time
   } else {
     @skier == old @skier and @score() == (old self).score()
+  }
+
+  claim if (old self).is_finished() {
+    identical(self, old self) and identical(hill, old hill)
+  } else {
+    @way_to_go() < (old self).way_to_go()
   }
 
   // A tick counts in full, but for the last, which counts up to the first hundredth of a second at

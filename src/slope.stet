@@ -67,7 +67,11 @@ spec fn touches(cell: Cell, other: Cell) -> Bool {
   -1 <= cell.column - other.column <= 1 and -1 <= cell.row - other.row <= 1
 }
 
-spec fn energy(piles: [Size]) -> Int { piles.sum(height => height * height) }
+pub spec fn energy(piles: [Size]) -> Int {
+  claim result >= 0
+
+  piles.sum(height => height * height)
+}
 
 pub fn Slope.new(piles: List<Size>) -> Slope {
   require piles.size == cell_count
@@ -207,7 +211,7 @@ pub fn Slope.slide(edit self) -> List<Cell> {
 
   // **Every slide comes to rest,** since energy can't fall below 0.
   claim if (old self).is_at_rest() {
-    identical(self, old self)
+    identical(self, old self) and result.is_empty()
   } else {
     energy(@piles) < energy(old @piles)
   }

@@ -1,0 +1,34 @@
+// The proof that every heat ends. The game doesn't call this, since view.stet is driven by the
+// terminal, but it makes the same calls.
+import ./app { App }
+import ./skier { Steer }
+
+// The proof holds for any answers, so the player may press any number of keys before each tick.
+pub port Player {
+  keys() -> List<Steer>
+}
+
+// Plays a heat, from any point in it.
+pub fn play_heat(edit app: App) {
+  require app.screen is :racing
+
+  // **Every heat ends.**
+  claim terminates
+  claim app.screen is :results and app.race.is_heat_over()
+
+  loop {
+    invariant app.screen is :racing
+    decreases (app.race.way_to_go(), app.race.hill.unrest())
+
+    spec before = app.race
+    for key in Player.keys() {
+      invariant app.screen is :racing and app.race.way_to_go() == before.way_to_go()
+      invariant if before.way_to_go() == 0 { identical(app.race.hill, before.hill) }
+
+      app.steer(key)
+    }
+
+    app.tick()
+    if app.screen is :results { return }
+  }
+}
