@@ -123,6 +123,13 @@ pub spec fn Race.way_to_go(self) -> Int {
 }
 
 pub fn Race.steer(edit self, steer: Steer) {
+  // The keys steer nobody but the player, and change no score.
+  claim every i, before in old @entrants {
+    @entrants[i].racer == before.racer
+      and combined_time(@entrants[i]) == combined_time(before)
+      and (before.racer is :you or @entrants[i].run == before.run)
+  }
+
   // No key holds anyone back, or keeps a heat going once everyone is down.
   claim @way_to_go() == (old self).way_to_go()
   claim if (old self).way_to_go() == 0 { identical(@hill, old @hill) }
@@ -213,6 +220,8 @@ pub fn Race.start_next_heat(edit self) {
 
   // **Nothing is smoothed over.**
   claim identical(@hill, old @hill)
+
+  claim @heat == old @heat + 1 and not @is_heat_over()
 
   // Everyone keeps their time and their penalties.
   claim @entrants.size == old @entrants.size

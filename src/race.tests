@@ -55,6 +55,34 @@ test "the next heat starts on the disturbed slope, with the leader last" {
   expect race.entrants.map(entrant => race.place(entrant)) == [4, 3, 2, 1]
 }
 
+test "skiers start 0.7 seconds apart in the order that's shown, each with their own clock" {
+  var race = Race.new(1)
+  for heat in 1..=2 {
+    if heat > 1 { race.start_next_heat() }
+    for _ in 0..100 { race.tick() }
+    expect race.entrants.map(entrant => entrant.run.time) == [300, 230, 160, 90]
+    race.play_heat(none)
+  }
+}
+
+test "slides run faster once everyone is down, and the heat waits for them" {
+  var race = Race.new(each(u32(1), 2, 3))
+  while not race.is_everyone_down() { race.tick() }
+  var settled = copy race.hill, steps = 0
+  while not settled.is_still() {
+    settled.slide()
+    steps += 1
+  }
+
+  expect steps > 4
+  for _ in 0..steps.ceil_div(4) {
+    expect not race.is_heat_over()
+    race.tick()
+  }
+
+  expect race.is_heat_over() and race.hill.slope.piles == settled.slope.piles
+}
+
 test "penalties count toward a place, and a tie shares it" {
   var race = Race.new(1)
   for i, (time, misses) in [(2000, 1), (2199, 0), (2200, 0), (1900, 2)] {

@@ -21,6 +21,14 @@ test "a turn pushes grains from behind the skier to the outside" {
   expect skier.speed < speed
 }
 
+test "a turn costs 5% of the speed, and a faster one pushes more grains" {
+  (speed, kept, grains) = each((120, 120, 2), (300, 285, 5), (500, 475, 8))
+  var slope = ramp(5), skier = Skier { ..under_way(slope), speed }
+  skier.turn(:left, edit slope)
+  expect skier.speed == kept
+  expect slope.gain(Cell { column: 15, row: skier.cell().row - 1 }) == grains
+}
+
 test "a key that doesn't turn the skis moves no sugar and costs no speed" {
   var slope = ramp(5), skier = under_way(slope)
   skier.turn(:left, edit slope)

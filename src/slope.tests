@@ -17,6 +17,14 @@ test "a pile stands at the allowed step, and topples at one grain more" {
   }
 }
 
+test "a pile sheds to a neighbor that's 7 below it, and not to one that's 6 below" {
+  var odd = lone_pile(middle, 11), even = lone_pile(middle, 10)
+  _ = odd.slide()
+  _ = even.slide()
+  expect odd.height(middle) == 5 and odd.piles.count(height => height == 2) == 3
+  expect even.height(middle) == 6 and even.piles.count(height => height == 2) == 2
+}
+
 test "a tall pile sheds to all eight neighbors, and no further" {
   var slope = lone_pile(middle, 100)
   _ = slope.slide()
