@@ -22,4 +22,4 @@
 - A heat ends when everyone is down and the last slide has stopped. Slides run faster once everyone is down.
 - Times are counted in the game's ticks, to a hundredth of a second, so a slow terminal costs no time. Equal totals share a place.
 - The race pauses if the terminal becomes too small.
-- A heap's number is from 0 to 4,294,967,295. A rematch spills that heap afresh, and a new heap is the next number. Nothing is saved.
+- A heap's number is from 0 to 4,294,967,295. A rematch spills that heap afresh, and a new heap is the next number, or 0 after the last. Nothing is saved.

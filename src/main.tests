@@ -37,6 +37,14 @@ test "it says so if there's no terminal" {
   expect main() == 1 and Log.lines.any(line => line.contains("can't use the terminal"))
 }
 
+test "it spills the heap that's asked for" {
+  run_as_written()
+  heap = each("0", "77", "4294967295")
+  Env.arguments = [heap]
+  Stdin.after(1s, "q")
+  expect main() == 0 and Stdout.out.contains("Heap {heap}")
+}
+
 test "a seed that's out of range is refused" {
   Env.arguments = [each("-1", "4294967296", "sweet")]
   expect main() == 2

@@ -91,3 +91,10 @@ test "the player is penalized just when the picture shows them outside the tooth
 
   expect gates_seen >= 6
 }
+
+test "the clock stops on the line that's drawn" {
+  var race = Race.new(1)
+  while not race.player().run.is_finished() { race.tick() }
+  line = lines_around(race, race.player().run.skier.cell().row)[1]
+  expect line.contains("|@|") and line.contains("▀▄")
+}

@@ -124,6 +124,16 @@ test "the results name the lowest combined time, whoever was best in the last he
   expect cards.results(race).title == "A dead heat: {tied[0].racer.title} and {tied[1].racer.title}"
 }
 
+test "the results give the heats in order, and count the buried gates" {
+  var race = played(3, none)
+  race.rig_totals(_ => 20_000)
+  lines = cards.results(race).lines
+  expect lines[1..5].all(line => line[7..].starts_with("  20.00 +2 "))
+
+  buried = race.hill.gates.count(gate => gate.is_buried)
+  expect buried > 1 and lines[6].starts_with("{buried} gates buried")
+}
+
 test "the same seed and keys give the same race" {
   var first = Race.new(7), second = Race.new(7)
   first.play_heat(steady)

@@ -90,3 +90,30 @@ test "it counts down, and then shows the gates, the times and the grains" {
   expect text.count("✗") == score.misses and text.contains(score_text(score).trim())
   expect text.contains(race.hill.slope.piles.sum().with_commas())
 }
+
+test "it gives each skier their own time, and each gate the player's verdict" {
+  var race = Race.new(3)
+  while not race.is_heat_over() { race.tick() }
+  race.start_next_heat()
+  while race.player().run.verdicts.size < 5 { race.tick() }
+
+  text = draw(race, 3, 19).text()
+  lines = text.lines()
+  expect lines[3] == "Heat 2 of 3"
+  for i, entrant in race.entrants {
+    expect lines[9 + i].starts_with("● {entrant.racer.title} ")
+    expect lines[9 + i].ends_with(score_text(entrant.run.score()).trim())
+  }
+
+  symbols = lines[4].trim_prefix("Gates ").char_list()
+  expect symbols.size == race.hill.gates.size
+  expect ['✓', '✗', '_', '·'].all(symbol => symbols.has(symbol))
+  for i, gate in race.hill.gates {
+    expect symbols[i] == match race.player().run.verdicts.get(i) {
+      some(:passed) => '✓'
+      some(:missed) => '✗'
+      some(:buried) => '_'
+      none => if gate.is_buried { '_' } else { '·' }
+    }
+  }
+}

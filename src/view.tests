@@ -1,4 +1,5 @@
 // A Session runs the view with no terminal.
+import ./app { Screen }
 
 const left = "\x1b[D"
 const right = "\x1b[C"
@@ -173,6 +174,24 @@ test "the two counts of grains on the screen add up to what was spilled, all thr
   }
 
   expect number_after(screen, "Off table") > 0
+}
+
+test "the heap after the last one is heap 0" {
+  var game = Game { ..Game.new(), app: App.new(4_294_967_295) }
+  for _ in 1..=3 {
+    _ = game.press(" ")
+    expect game.finish_heat().contains("Heap 4294967295")
+  }
+
+  expect game.press("n").contains("Heap 0") and game.app.seed == 0
+}
+
+test "the race goes on at 80 by 20, and pauses at one column or row less" {
+  (size, screen) = each(((80, 20), Screen.racing), ((79, 20), :paused), ((80, 19), :paused))
+  var game = under_way()
+  game.session.resize(size)
+  _ = game.screen()
+  expect game.app.screen == screen
 }
 
 test "the race pauses if the terminal becomes too small" {
