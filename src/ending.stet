@@ -17,7 +17,6 @@ pub fn play_heat(edit app: App) {
   claim app.screen is :results and app.race.is_heat_over()
 
   loop {
-    invariant app.screen is :racing
     decreases (app.race.way_to_go(), app.race.hill.unrest())
 
     spec before = app.race

@@ -30,8 +30,6 @@ pub fn plant(edit rng: Rng) -> List<Gate> {
 
   var gates = List<Gate>(), row = first_gate_row, side = if rng.chance(0.5) { 1 } else { -1 }
   while row <= last_gate_row {
-    invariant is_course(gates) and row >= first_gate_row and every gate in gates { gate.row < row }
-
     left = (width - gate_cells) / 2 + side * rng.between(2, 5)
     gates.push(Gate { row, left, right: left + gate_cells - 1 })
     row += rng.between(9, 12)
@@ -58,12 +56,7 @@ pub fn Gate.depth(self, slope: Slope) -> Int {
   claim (result >= burial_depth) == is_covered(self, slope)
 
   var gain = 0
-  for column in @left..@right + 1 {
-    invariant gain == risen(slope, @row, @left, column)
-
-    gain += slope.gain(Cell { column, row: @row })
-  }
-
+  for column in @left..=@right { gain += slope.gain(Cell { column, row: @row }) }
   gain.floor_div(@right - @left + 1)
 }
 

@@ -135,7 +135,12 @@ pub fn Race.steer(edit self, steer: Steer) {
   claim if (old self).way_to_go() == 0 { identical(@hill, old @hill) }
   claim if has_nobody_turned(old @entrants, @entrants) { identical(@hill, old @hill) }
 
-  for edit entrant in @entrants {
+  for done, edit entrant in @entrants {
+    // The prover can do without this, but only by a long search.
+    invariant identical(@hill, old @hill) or any i in 0..done {
+      @entrants[i].run.skier.heading != (old @entrants)[i].run.skier.heading
+    }
+
     if entrant.racer is :you { entrant.run.steer(steer, edit @hill) }
   }
 }
@@ -157,11 +162,8 @@ pub fn Race.tick(edit self) {
     @way_to_go() == 0 and (@is_heat_over() or @hill.unrest() < (old @hill).unrest())
   }
 
-  for done, edit entrant in @entrants {
+  for edit entrant in @entrants {
     invariant if (old self).is_everyone_down() { identical(@hill, old @hill) }
-    invariant if has_nobody_turned((old @entrants)[..done], @entrants[..done]) {
-      identical(@hill.slope, old @hill.slope)
-    }
 
     entrant.tick(edit @hill, @ticks)
   }
@@ -176,14 +178,11 @@ pub fn Race.tick(edit self) {
 
   prove if (old self).way_to_go() > 0 { @way_to_go() < (old self).way_to_go() }
   prove ((old self).way_to_go() == 0) == (old self).is_everyone_down()
-  prove if (old self).is_everyone_down() { @is_everyone_down() and identical(@hill, old @hill) }
 
   spec before_slides = @hill
   if @is_everyone_down() {
     for steps in 0..hurried_slides_per_tick {
-      invariant @hill.unrest() <= before_slides.unrest()
       invariant steps == 0 or @hill.is_still() or @hill.unrest() < before_slides.unrest()
-      invariant if before_slides.slope.is_at_rest() { identical(@hill.slope, before_slides.slope) }
 
       @hill.slide()
     }
@@ -234,7 +233,6 @@ pub fn Race.start_next_heat(edit self) {
   @entrants.sort_by(entrant => -entrant.total())
   spec order = @entrants
   for position in 0..@entrants.size {
-    invariant @entrants.size == order.size and identical(@hill, old @hill) and @heat == old @heat
     invariant every i in 0..order.size {
       @entrants[i].racer == order[i].racer
         and combined_time(@entrants[i]) == combined_time(order[i])
