@@ -95,7 +95,7 @@ test "it gives each skier their own time, and each gate the player's verdict" {
   var race = Race.new(3)
   while not race.is_heat_over() { race.tick() }
   race.start_next_heat()
-  while race.player().run.verdicts.size < 5 { race.tick() }
+  while race.player().run.verdicts.size < 6 { race.tick() }
 
   text = draw(race, 3, 19).text()
   lines = text.lines()
