@@ -7,8 +7,8 @@
 ## Rules that must always hold
 1. **No grain is lost or made.** Every grain is on the slope, or has been counted off the table.
 2. **A pile topples only when it's too steep,** which is when it stands more than the allowed number of grains above a neighbor.
-3. **Nothing is smoothed over.** A heat starts on exactly the slope that the last one left.
-4. **I'm penalized only for a gate that I missed,** once, and never for one that's buried.
+3. **Nothing is smoothed over.** Only a turn or a toppling pile moves a grain, and a heat starts on exactly the slope that the last one left.
+4. **I'm penalized only for a gate that I missed,** once, and never for one that's buried. Every gate is judged, and where it's drawn.
 5. **The lowest combined time wins,** over all three heats and with the penalties added.
 6. **Every heat ends.** No skier gets stuck, and every slide comes to rest.
 

@@ -20,14 +20,17 @@ It needs a terminal of at least 80 by 20, and looks best in full color.
 You are `|@|`. White sugar is gentle, and blue is steep, fast and ready to slide. Gold `▒▒` is sliding: stay just ahead of it for a ride, or turn hard to get off. Loose heaps `∴` slow you down, `‿` is where sugar has been scoured away, and `·` is a pile that's about to topple.
 
 ## What's proved
-- The grains on the slope and those counted off the table always add up to what was spilled.
-- In each step of a slide, a pile gets lower only if it stood more than 8 grains above a neighbor. If any pile does, the slide goes on, and left alone it comes to rest. A push changes only its two piles.
-- Starting the next heat changes no pile, gate or track, and everyone keeps their combined time.
-- A gate is judged once, when the skier reaches its row, and it's a miss exactly when it's standing and the skier is outside its toothpicks. A slide never moves a gate or brings one back. Measuring the sugar that buries a gate is only tested, and so is that every gate of a course gets judged.
-- First place goes to exactly those with the lowest sum of times and penalties.
-- A skier who is under way goes downhill in every tick, and never jumps a row.
+- **No grain is lost or made.** The grains on the slope and those counted off the table always add up to what was spilled.
+- **Only a pile that's too steep topples.** In each step of a slide, a pile gets lower only if it stood more than the allowed number of grains above a neighbor, and higher only beside such a pile. Grains leave the table only when a pile in the last row is too steep. That the number is 8, and how much a pile sheds, are only tested.
+- **Nothing is smoothed over.** Only a turn or a toppling pile moves a grain, and a turn changes only the piles just behind the skis. Gliding moves none. Pausing and starting the next heat change no pile, gate or track. How much a turn pushes, and to which side, are only tested.
+- **Gates.** Every skier is judged once at every gate of every heat, on reaching its row. It's a miss exactly when the gate is standing and the skier is outside its toothpicks. A slide or a turn buries a gate exactly when the sugar in it has risen 3 grains on average, and no gate moves or comes back. That a course has at least 11 gates, which start out standing and can be reached, is only tested.
+- **Times.** A skier's clock runs only from their start to the finish line, and is rounded up to a hundredth of a second. The keys steer only the player. That the clock keeps real time is only tested.
+- **The lowest combined time wins.** A race is over only when all four have skied three heats, and everyone carries their time and penalties from one heat to the next. A skier's place is one more than the number with a lower total, and the final headline is made from exactly those with the lowest. Its wording is only tested.
+- **Every heat ends,** whichever way and however often the player turns. Everyone gets down, every slide comes to rest, and then the results come up, and never sooner. This holds as long as ticks keep coming and none panics. That the terminal sends them, and how long a heat takes, are only tested.
 
-The rest is only tested: spilling the heap, speeds and rides, the rivals, the keys, all that's drawn (including the results), and that a whole heat ends whatever is pressed. Indexes and arithmetic that aren't proved are checked as the game runs.
+The proofs stop short of the screen. Tests read it to check that the gates, the player and the finish are drawn where they're judged, that the two counts of grains add up, and that the panel and the results give the right times, verdicts and winner. Spilling the heap, speeds and rides, the rivals, the starting order and the keys are only tested too.
+
+The game isn't proved never to panic. Indexes and arithmetic that aren't proved are checked as it runs.
 
 ## The code
 | In src/ | What it has |
@@ -36,3 +39,4 @@ The rest is only tested: spilling the heap, speeds and rides, the rivals, the ke
 | skier, pilot, run, race | How a skier moves, how a rival steers, one timed run, and the three heats |
 | app, view, main | The screens, the keys and the terminal |
 | picture, scoreboard, cards | The drawing |
+| ending | The proof that every heat ends, which the game doesn't call |
