@@ -14,6 +14,7 @@ pub type App {
   pub readonly inspected: Row? = none,
 }
   // Until there's a new race, the hill changes only while a heat is being skied.
+  claim every method except [play_again, steer, tick] { identical(@race.hill, old @race.hill) }
   claim every method except [play_again] {
     old @screen is :racing or identical(@race.hill, old @race.hill)
   }

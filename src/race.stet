@@ -135,8 +135,12 @@ pub fn Race.steer(edit self, steer: Steer) {
   claim if (old self).way_to_go() == 0 { identical(@hill, old @hill) }
   claim if has_nobody_turned(old @entrants, @entrants) { identical(@hill, old @hill) }
 
+  // The prover can do without these steps, but only by a long search.
+  prove if @way_to_go() == 0 { @is_everyone_down() }
   for done, edit entrant in @entrants {
-    // The prover can do without this, but only by a long search.
+    invariant @entrants.size == old @entrants.size
+    invariant every i in done..@entrants.size { identical(@entrants[i], (old @entrants)[i]) }
+    invariant if (old self).is_everyone_down() { identical(@hill, old @hill) }
     invariant identical(@hill, old @hill) or any i in 0..done {
       @entrants[i].run.skier.heading != (old @entrants)[i].run.skier.heading
     }

@@ -50,7 +50,7 @@ pub fn Run.score(self) -> Score {
 
 pub fn Run.steer(edit self, steer: Steer, edit hill: Hill) {
   claim @score() == (old self).score() and @way_to_go() == (old self).way_to_go()
-  claim if (old self).is_finished() { identical(self, old self) }
+  claim if (old self).is_finished() { identical(self, old self) and identical(hill, old hill) }
   claim if (old self).has_judged((old hill).gates) { @has_judged(hill.gates) }
   claim if @skier.heading == old @skier.heading { identical(hill, old hill) }
 
