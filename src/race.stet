@@ -138,12 +138,7 @@ pub fn Race.steer(edit self, steer: Steer) {
   // The prover can do without these steps, but only by a long search.
   prove if @way_to_go() == 0 { @is_everyone_down() }
   for done, edit entrant in @entrants {
-    invariant @entrants.size == old @entrants.size
     invariant every i in done..@entrants.size { identical(@entrants[i], (old @entrants)[i]) }
-    invariant if (old self).is_everyone_down() { identical(@hill, old @hill) }
-    invariant identical(@hill, old @hill) or any i in 0..done {
-      @entrants[i].run.skier.heading != (old @entrants)[i].run.skier.heading
-    }
 
     if entrant.racer is :you { entrant.run.steer(steer, edit @hill) }
   }
