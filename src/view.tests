@@ -1,4 +1,7 @@
 // A Session runs the view with no terminal.
+import colors
+import screen_io { ScreenIo }
+import tasks
 import ./app { Screen }
 
 const left = "\x1b[D"
@@ -205,4 +208,53 @@ test "a screen of any size can be drawn, and q quits it" (columns: u8, rows: u8)
   var game = Game.new((Int(columns), Int(rows)))
   _ = game.press(" q")
   expect game.session.has_quit()
+}
+
+// A terminal that takes no output from `stalls_at` to `wakes_at`. A Session can't show what the
+// event loop does then. Its player quits a second after the stall.
+type StallingTerminal { stalls_at: MonotonicTime, wakes_at: MonotonicTime }
+
+StallingTerminal is ScreenIo {
+  fn size(self) -> (Int, Int) { (80, 24) }
+  fn palette(self) -> colors.ColorSupport { :plain }
+  fn is_full_screen(self) -> Bool { true }
+  fn hold(self) {}
+  fn release(self) {}
+  fn write(self, _text: Str) {}
+  fn suspend(self) -> ScreenIo.suspend { :unavailable }
+
+  fn draw(self, _text: Str) -> ScreenIo.draw {
+    now = Clock.monotonic()
+    if @stalls_at <= now < @wakes_at { _ = tasks.sleep(@wakes_at - now) }
+    :done
+  }
+
+  fn read(self, _max_bytes: Size) -> ScreenIo.read {
+    if tasks.sleep(@wakes_at + 1s - Clock.monotonic()) is :woke { :bytes(['q']) } else { :canceled }
+  }
+
+  fn wait_for_resize(self) -> ScreenIo.wait_for_resize {
+    _ = tasks.sleep(24h)
+    :canceled
+  }
+}
+
+fn after_stall(start: Duration, stall: Duration) -> App {
+  var app = App.new(1)
+  app.start_or_pause()
+  stalls_at = Clock.monotonic() + start
+  with ScreenIo = StallingTerminal { stalls_at, wakes_at: stalls_at + stall } {
+    _ = ui.run(edit app, (edit draft, edit provider) => with ui.View = edit provider {
+      show(edit draft)
+    })
+  }
+
+  app
+}
+
+test "no gate is missed while the terminal is stalled" {
+  run_as_written()  // If the q were lost, the program would rightly keep running.
+  app = after_stall(3s, 8s)
+  expect app.race.player().run.verdicts == []
+  expect app.screen == :paused
 }
