@@ -258,3 +258,20 @@ test "no gate is missed while the terminal is stalled" {
   expect app.race.player().run.verdicts == []
   expect app.screen == :paused
 }
+
+// These are in milliseconds. The player sets off 2.7 seconds into the heat.
+type TimeSkied = Int where 100 <= it <= 2000
+type Stall = Int where 0 <= it <= 5000
+
+test "the player skis no further than a stalled terminal shows" (skied: TimeSkied, stall: Stall) {
+  run_as_written()
+  set_time_limit(120s)
+  app = after_stall(2.7s + Duration.from_ms(skied), Duration.from_ms(stall))
+  expect app.screen is :racing or stall > 300
+
+  // A race that wasn't paused has gone on for the second after the stall.
+  shown = if app.screen is :paused { skied } else { skied + 1000 }
+
+  // The stall may begin and end partway through a tick.
+  expect (10 * app.race.player().run.time - shown).abs() <= 100
+}
