@@ -21,5 +21,5 @@
 - Skiers start 0.7 seconds apart, each with their own clock, and pass through one another. After the first heat, the leader starts last.
 - A heat ends when everyone is down and the last slide has stopped. Slides run faster once everyone is down.
 - Times are counted in the game's ticks, to a hundredth of a second, so a slow terminal costs no time. Equal totals share a place.
-- The race pauses if the terminal becomes too small.
+- The race pauses if the terminal becomes too small, or if a tick is held up for 0.4 seconds, as by a stalled terminal or Ctrl-Z. A stall is noticed only once the terminal's own buffers are full.
 - A heap's number is from 0 to 4,294,967,295. A rematch spills that heap afresh, and a new heap is the next number, or 0 after the last. Nothing is saved.

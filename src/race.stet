@@ -79,7 +79,7 @@ pub type Race {
   // In the order that they start this heat.
   pub readonly entrants: List<Entrant>,
   pub readonly heat: Heat = 1,
-  ticks: Size = 0,
+  pub readonly ticks: Size = 0,
   rng: Rng,
 }
   // The hill is never swapped, so the slope's count of its grains covers the whole race.

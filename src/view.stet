@@ -9,6 +9,11 @@ import ./scoreboard
 
 const tick = 10ms * tick_time
 
+// The event loop waits only half a second for a terminal that has stopped taking output, and then
+// lets the ticks go on unseen. So the race pauses once a tick has been held up for nearly that
+// long.
+const longest_stall = 400ms
+
 // A smaller screen would hide the next gate.
 const min_columns = 80
 const min_rows = 20
@@ -26,6 +31,8 @@ pub fn show(edit app: App) {
     }
   })
 
+  // Each tick renames the first of these timers, which restarts it.
+  if app.screen is :racing and ui.after("stall {app.race.ticks}", longest_stall) { app.pause() }
   if app.screen is :racing and ui.every("tick", tick) { app.tick() }
   if is_pressed('q') { ui.quit() }
 }

@@ -77,8 +77,16 @@ test "the clock keeps real time, and a terminal that stalls costs none" {
   expect game.app.race.player().run.time == start + 100
 
   game.session.advance(3s)
-  _ = game.screen()
-  expect game.app.race.player().run.time == start + 105
+  expect game.screen().contains("PAUSED") and game.app.race.player().run.time == start + 100
+
+  // It may stall again before the next tick.
+  _ = game.press(" ")
+  game.session.advance(400ms)
+  expect game.screen().contains("PAUSED") and game.app.race.player().run.time == start + 100
+
+  _ = game.press(" ")
+  game.session.advance(399ms)
+  expect not game.screen().contains("PAUSED") and game.app.race.player().run.time == start + 105
 }
 
 test "Space starts each of three heats, and no fourth" {

@@ -7,9 +7,17 @@ import settings
 import tasks
 import extra/tui
 
-// Plays the program's output on `screen`, which is a terminal emulator, until that shows `text`.
-fn wait_for(terminal: net.Conn, edit screen: tui.Pane, text: Str) {
+// Steers with `keys`, and plays the program's output on `screen`, which is a terminal emulator,
+// until that shows `text`.
+fn wait_for(terminal: net.Conn, edit screen: tui.Pane, text: Str, keys: Str = "") {
+  terminal.add(keys.bytes)
+  var was_paused = false
   while not screen.frame(0).text().contains(text) {
+    // A busy machine can stall the race, and then a player would carry on.
+    is_paused = screen.frame(0).text().contains("PAUSED")
+    if is_paused and not was_paused { terminal.add(" {keys}".bytes) }
+    was_paused = is_paused
+
     output = tasks.limit_waits(10s, () => terminal.next()) catch _ { none }
     _ = screen.push(output else panic("it didn't show {text}, but {screen.frame(0).text()}"))
   }
@@ -33,8 +41,7 @@ fn main() {
 
   // Going straight down misses a gate.
   wait_for(terminal, edit screen, "+2s")
-  terminal.add("\x1b[D".bytes)
-  wait_for(terminal, edit screen, "/@/")
+  wait_for(terminal, edit screen, "/@/", keys: "\x1b[D")
   terminal.add("q".bytes)
 
   // Read to the end, since it can't end while the terminal's buffer is full.
