@@ -113,6 +113,13 @@ test "the slope can be looked over between heats, and not during one" {
   expect game.press(" ") == results
 }
 
+test "the first press of the up key scrolls a tall screen" {
+  var game = Game.new((80, 50))
+  _ = game.press(" ")
+  expect game.finish_heat().contains("edge of the table")
+  expect not game.press(up).contains("edge of the table")
+}
+
 test "only a finished race can be left for a rematch or a new heap" {
   (key, seed) = each(("r", u32(1)), ("n", u32(2)))
   var game = Game.new()
