@@ -120,6 +120,41 @@ test "the first press of the up key scrolls a tall screen" {
   expect not game.press(up).contains("edge of the table")
 }
 
+// The lines of the picture of the hill, which is at the left of a screen of 80 columns.
+fn hill_lines(screen: Str) -> List<Text> {
+  screen.split('\n').map(line => {
+    var text = ""
+    for char in line.char_list().first_items(picture.columns) { text.push_char(char) }
+    copy text.trim_end()
+  })
+}
+
+type Rows = Int where min_rows <= it <= 170
+
+test "each look moves the picture four rows, or to its end" (
+  rows: Rows,
+  is_after_heat: Bool,
+  ups: [Bool; 8],
+) {
+  set_time_limit(120s)
+  var game = Game.new((80, rows))
+  if is_after_heat {
+    _ = game.press(" ")
+    _ = game.finish_heat()
+  }
+
+  // With the bowl and the floor, the hill has 155 lines. The help takes one of the screen's.
+  whole = hill_lines(picture.draw(game.app.race, 0, 155).text())
+  visible = min(rows - 1, 155)
+  var top = if is_after_heat { 155 - visible } else { 0 }
+  for i, wants_up in ups {
+    is_up = wants_up or i == 0 and is_after_heat  // Only the up key puts the results away.
+    top = (if is_up { top - 4 } else { top + 4 }).clamp(0, 155 - visible)
+    screen = game.press(if is_up { up } else { down })
+    expect hill_lines(screen)[..visible] == whole[top..top + visible]
+  }
+}
+
 test "only a finished race can be left for a rematch or a new heap" {
   (key, seed) = each(("r", u32(1)), ("n", u32(2)))
   var game = Game.new()
