@@ -1,7 +1,8 @@
 // The state of the interface, and what the player can do to it.
+import ./picture
 import ./race { Race }
 import ./skier { Steer }
-import ./slope { Row, length }
+import ./slope { Row }
 
 // The race only moves while the screen is `racing`.
 pub type Screen = title | racing | paused | results
@@ -59,10 +60,11 @@ pub fn App.tick(edit self) {
 // The row of the hill to keep in view.
 pub fn App.focus(self) -> Int { @inspected else @race.player().run.skier.cell().row }
 
-pub fn App.scroll(edit self, rows: Int) {
+// Moves a picture that's `rows` tall down the hill, or up if `down` is negative.
+pub fn App.scroll(edit self, down: Int, rows: Size) {
   // A down key that's still held at the finish mustn't hide the results.
-  if @screen is :results and @inspected is none and rows > 0 { return }
-  if @screen is :title | :results { @inspected = (@focus() + rows).clamp(0, length - 1) }
+  if @screen is :results and @inspected is none and down > 0 { return }
+  if @screen is :title | :results { @inspected = picture.scrolled(@focus(), down, rows) }
 }
 
 pub fn App.is_race_over(self) -> Bool { @screen is :results and @race.is_over() }

@@ -6,7 +6,7 @@ import ./hill { Hill }
 import ./race { Entrant, Race, Racer }
 import ./run { Run, miss_penalty }
 import ./skier { Heading, cell_units }
-import ./slope { Cell, allowed_step, length, width }
+import ./slope { Cell, Row, allowed_step, length, width }
 
 // The sugar, and a wall on each side.
 pub const columns = 2 * width + 2
@@ -47,6 +47,12 @@ table track(heading: Heading) -> Str {
 // The row to draw first, so that `focus` is a third of the way down a picture of that many rows.
 pub fn top_row(focus: Int, rows: Int) -> Int {
   max(min(focus - rows / 3, length + floor_rows - rows), first_row)
+}
+
+// The focus that moves the picture that many rows down. Near an end of the hill, that's not
+// `focus + down`, since the picture has stopped following its focus there.
+pub fn scrolled(focus: Int, down: Int, rows: Int) -> Row {
+  (top_row(focus, rows) + rows / 3 + down).clamp(0, length - 1)
 }
 
 // Level sugar is white, and it turns blue as it steepens. Moving sugar is gold.

@@ -27,7 +27,7 @@ pub fn show(edit app: App) {
       ui.text("Make the terminal at least {min_columns} by {min_rows}, or press q to quit.")
     } else {
       ui.canvas((edit frame) => draw(edit frame, app))
-      handle_keys(edit app)
+      handle_keys(edit app, picture_rows: rows - 1)
     }
   })
 
@@ -42,13 +42,17 @@ fn is_pressed(letter: Char) -> Bool {
   ui.is_pressed(:char(letter)) or ui.is_pressed(:char(letter.upper_ascii()))
 }
 
-fn handle_keys(edit app: App) {
+fn handle_keys(edit app: App, picture_rows: Size) {
   if ui.is_pressed(:char(' ')) { app.start_or_pause() }
   if ui.is_pressed(:left) or is_pressed('a') { app.steer(:left) }
   if ui.is_pressed(:right) or is_pressed('d') { app.steer(:right) }
-  if ui.is_pressed(:up) or is_pressed('w') { app.scroll(-scroll_rows) }
+  if ui.is_pressed(:up) or is_pressed('w') { app.scroll(-scroll_rows, picture_rows) }
   if ui.is_pressed(:down) or is_pressed('s') {
-    if app.screen is :racing { app.steer(:straighten) } else { app.scroll(scroll_rows) }
+    if app.screen is :racing {
+      app.steer(:straighten)
+    } else {
+      app.scroll(scroll_rows, picture_rows)
+    }
   }
 
   if is_pressed('r') { app.play_again(is_new_heap: false) }
