@@ -325,3 +325,24 @@ test "the player skis no further than a stalled terminal shows" (skied: TimeSkie
   // The stall may begin and end partway through a tick.
   expect (10 * app.race.player().run.time - shown).abs() <= 100
 }
+
+// The text that a terminal with those colors would show in the color of its background.
+fn invisible_text(app: App, palette: colors.ColorSupport) -> List<Text> {
+  // The whole hill fits in this many rows.
+  var frame = Frame.new((80, 156)), terminal = tui.Pane.new(80, 156, 0)
+  var display = tui.Display.new(tui.Modes { palette })
+  draw(edit frame, app)
+  _ = terminal.push(display.draw(frame).bytes)
+
+  runs = terminal.frame(0).runs().flat_map(line => line.filter(part => not part.text.is_blank()))
+  expect runs.any(part => part.text.contains("▼") and part.style.background is not :usual)
+  runs.filter(part => is_invisible(part.style)).map(part => part.text)
+}
+
+fn is_invisible(style: Style) -> Bool {
+  style.background is not :usual and style.color == style.background
+}
+
+test "the blue gates can be seen on blue sugar in 16 colors" {
+  expect invisible_text(App.new(3), :ansi16) == []
+}
