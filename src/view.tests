@@ -335,14 +335,40 @@ fn invisible_text(app: App, palette: colors.ColorSupport) -> List<Text> {
   _ = terminal.push(display.draw(frame).bytes)
 
   runs = terminal.frame(0).runs().flat_map(line => line.filter(part => not part.text.is_blank()))
-  expect runs.any(part => part.text.contains("▼") and part.style.background is not :usual)
+  expect runs.any(part => part.text.contains("@") and part.style.background is not :usual)
   runs.filter(part => is_invisible(part.style)).map(part => part.text)
 }
 
+// Many terminals show bold text in the bright form of these colors, which is numbered 8 higher.
+const basic_colors: List<tui.Color> = [
+  :black,
+  :red,
+  :green,
+  :yellow,
+  :blue,
+  :magenta,
+  :cyan,
+  :white,
+]
+
 fn is_invisible(style: Style) -> Bool {
-  style.background is not :usual and style.color == style.background
+  bright = basic_colors.find(style.color).map(number => tui.Color.numbered(u8(number + 8)))
+  style.background is not :usual
+    and (style.color == style.background or style.bold and bright == style.background)
 }
 
 test "the blue gates can be seen on blue sugar in 16 colors" {
   expect invisible_text(App.new(3), :ansi16) == []
+}
+
+type Ticks = Int where 0 <= it <= 600
+
+test "nothing is drawn in the color that's behind it" (seed: u32, ticks: Ticks) {
+  set_time_limit(120s)
+  var app = App.new(seed)
+  app.start_or_pause()
+  for _ in 0..ticks { app.tick() }
+  for palette in [colors.ColorSupport.ansi16, :ansi256, :true_color] {
+    expect invisible_text(app, palette) == []
+  }
 }
