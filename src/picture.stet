@@ -22,11 +22,14 @@ const shadow = Color.rgb(115, 122, 165)
 pub const green = Color.rgb(0, 140, 70)
 pub const red = Color.rgb(215, 30, 50)
 
+// In 16 colors this is cyan. A purer blue would be the same there as steep sugar.
+const blue = Color.rgb(0, 95, 175)
+
 pub table color_of(racer: Racer) -> Color {
   :you   => red
   :pip   => :rgb(0, 135, 135)
   :clove => :rgb(135, 60, 200)
-  :mote  => :rgb(165, 95, 0)
+  :mote  => :rgb(140, 70, 0)
 }
 
 // What's drawn to the left and the right of a skier.
@@ -143,7 +146,7 @@ fn write_on(edit frame: Frame, hill: Hill, top: Int, x: Int, row: Int, text: Str
 // `verdict` is the player's, once the player has reached the gate.
 fn draw_gate(edit frame: Frame, hill: Hill, top: Int, gate: Gate, verdict: Verdict?) {
   (left, right) = (2 * gate.left, 2 * gate.right + 1)
-  frill = if gate.left + gate.right < width { red } else { Color.rgb(20, 80, 220) }
+  frill = if gate.left + gate.right < width { red } else { blue }
   (label, color) = match verdict {
     some(:passed) => ("✓✓", green)
     some(:missed) => ("+{miss_penalty / 100}s", red)
