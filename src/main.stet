@@ -12,11 +12,11 @@ import ./skier
 import ./slope
 import ./view
 
-// **Nothing is smoothed over.** Anywhere in the program, only a turn pushes grains, only a slide
-// sheds them, and only a new race gets a fresh slope.
+// **Nothing is smoothed over.** Anywhere in the program, only a turn pushes grains, only a pile
+// that topples sheds them, and only a new race gets a fresh slope.
 claim never uses slope.Slope.push except [skier.Skier.turn]
 claim never uses skier.Skier.turn except [run.Run.steer]
-claim never uses slope.Slope.shed except [slope.Slope.slide]
+claim never uses slope.Slope.shed except [slope.Slope.topple]
 claim never uses slope.Slope.new except [App.new]
 
 // Ski three heats down a heap of spilled sugar.

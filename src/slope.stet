@@ -194,6 +194,12 @@ pub fn Slope.slide(edit self) -> List<Cell> {
     if @height(cell) < (old self).height(cell) { stands_too_high(old @piles, cell) }
   }
 
+  // Every pile that got lower is returned, so that it's drawn sliding and can carry a skier.
+  claim every cell in result { stands_too_high(old @piles, cell) }
+  claim every cell: Cell {
+    if @height(cell) < (old self).height(cell) { result.has(cell) }
+  }
+
   // Its grains land beside it, or fall off the table from the last row. None passes a wall.
   claim every cell: Cell {
     if @height(cell) > (old self).height(cell) {

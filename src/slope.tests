@@ -25,6 +25,18 @@ test "a pile sheds to a neighbor that's 7 below it, and not to one that's 6 belo
   expect even.height(middle) == 6 and even.piles.count(height => height == 2) == 2
 }
 
+test "a pile doesn't topple if a neighbor's fall has just propped it up" {
+  // Two piles stand 9 above the hole between them, and the lower one topples first.
+  (upper, lower) = (Cell { ..middle, row: 69 }, Cell { ..middle, row: 71 })
+  var piles = List.filled(cell_count, Size(5))
+  for (cell, height) in [(upper, 9), (middle, 0), (lower, 9)] { piles[cell.index()] = height }
+
+  var slope = Slope.new(piles)
+  expect slope.is_too_steep(upper)
+  expect slope.slide() == [lower]
+  expect [upper, middle, lower].map(cell => slope.height(cell)) == [9, 2, 7]
+}
+
 test "a tall pile sheds to all eight neighbors, and no further" {
   var slope = lone_pile(middle, 100)
   _ = slope.slide()
