@@ -2,7 +2,7 @@
 import random { Rng }
 import ./gates { Gate, is_course, is_covered }
 import ./heap
-import ./skier { Heading, Skier, Steer }
+import ./skier { Heading, Skier, Steer, has_sprayed }
 import ./slope { Cell, Slope, cell_count, energy, has_only_toppled }
 
 // A cell that has just toppled is `sliding`, and after one more step it's `settling`.
@@ -101,6 +101,7 @@ fn Hill.carries(self, skier: Cell) -> Bool {
 
 pub fn Hill.turn(edit self, edit skier: Skier, steer: Steer) {
   claim if skier.heading == (old skier).heading { identical(self, old self) }
+  claim has_sprayed(old skier, skier.heading, old @slope, @slope)
 
   skier.turn(steer, edit @slope)
   bury_covered(edit @gates, @slope)

@@ -1,7 +1,7 @@
 // One skier's trip from the start to the finish: its clock, and how each gate was judged.
 import ./gates { Gate, Verdict, finish_row }
 import ./hill { Hill }
-import ./skier { Skier, Steer, cell_units }
+import ./skier { Skier, Steer, cell_units, has_sprayed }
 import ./slope { Column }
 
 // Race times are in hundredths of a second, and are counted in ticks and not by the wall clock.
@@ -53,6 +53,7 @@ pub fn Run.steer(edit self, steer: Steer, edit hill: Hill) {
   claim if (old self).is_finished() { identical(self, old self) and identical(hill, old hill) }
   claim if (old self).has_judged((old hill).gates) { @has_judged(hill.gates) }
   claim if @skier.heading == old @skier.heading { identical(hill, old hill) }
+  claim has_sprayed(old @skier, @skier.heading, (old hill).slope, hill.slope)
 
   if @is_under_way() { hill.turn(edit @skier, steer) }
 }

@@ -64,18 +64,34 @@ pub fn Skier.stride(self, heading: Heading) -> (Int, Int) {
   (@speed * heading.across / 100, (@speed * heading.down + @ride * heading.carried) / 100)
 }
 
+// What a turn to `heading` does to the sugar. Grains go from the pile behind the skis to the next
+// one on the outside of the turn, unless that's a wall, and no others move.
+pub spec fn has_sprayed(skier: Skier, heading: Heading, before: Slope, after: Slope) -> Bool {
+  here = skier.cell()
+  outside = if heading.across < skier.heading.across { here.column + 1 } else { here.column - 1 }
+  if heading != skier.heading
+      and Cell.at(here.column, here.row - 1) is some(tails)
+      and Cell.at(outside, here.row - 1) is some(beside) {
+    grains = min(skier.speed / speed_per_sprayed_grain, before.height(tails))
+    after.height(tails) == before.height(tails) - grains
+      and after.height(beside) == before.height(beside) + grains
+      and every cell: Cell {
+        cell == tails or cell == beside or after.height(cell) == before.height(cell)
+      }
+  } else {
+    identical(after, before)
+  }
+}
+
 // A turn costs a little speed, and the tails of the skis push grains to the outside of it.
 pub fn Skier.turn(edit self, steer: Steer, edit slope: Slope) {
   claim @y == old @y and slope.spilled == (old slope).spilled
 
-  // A key that doesn't turn the skis does nothing, and one that does moves only the sugar that's
-  // just behind them.
+  // A key that doesn't turn the skis does nothing, and one that does pushes sugar sideways.
+  claim @heading == (old @heading).after(steer)
   claim if @heading == old @heading { self == old self and identical(slope, old slope) }
   claim slope.off_table == (old slope).off_table
-  claim every cell: Cell {
-    slope.height(cell) == (old slope).height(cell)
-      or cell.row == @cell().row - 1 and -1 <= cell.column - @cell().column <= 1
-  }
+  claim has_sprayed(old self, @heading, old slope, slope)
 
   heading = @heading.after(steer)
   if heading == @heading { return }
