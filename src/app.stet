@@ -71,6 +71,9 @@ pub fn App.is_race_over(self) -> Bool { @screen is :results and @race.is_over() 
 
 // Spills the same heap afresh, or the one with the next number.
 pub fn App.play_again(edit self, is_new_heap: Bool) {
+  // A race is never thrown away before it's over.
+  claim (old @race).is_over() or identical(self, old self)
+
   if @is_race_over() {
     self = App.new(if is_new_heap { @seed +% 1 } else { @seed })
   }

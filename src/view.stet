@@ -21,6 +21,9 @@ const min_rows = 20
 const scroll_rows = 4
 
 pub fn show(edit app: App) {
+  // All three heats use one slope, so nothing else may start afresh.
+  claim never uses App.new except [App.play_again]
+
   ui.with_size((columns, rows) => {
     if columns < min_columns or rows < min_rows {
       app.pause()
