@@ -229,9 +229,26 @@ pub fn Race.start_next_heat(edit self) {
     }
   }
 
+  // The lower a skier's total, the later they start.
+  claim every ahead in @entrants {
+    every behind in @entrants {
+      if combined_time(ahead) < combined_time(behind) {
+        ahead.run.ticks_to_start > behind.run.ticks_to_start
+      }
+    }
+  }
+
   @entrants.sort_by(entrant => -entrant.total())
   spec order = @entrants
+  prove every i in 0..order.size {
+    every earlier in 0..i { combined_time(order[earlier]) >= combined_time(order[i]) }
+  }
+
   for position in 0..@entrants.size {
+    invariant every i in 0..position {
+      @entrants[i].run.ticks_to_start == countdown_ticks + i * ticks_between_starts
+    }
+
     invariant every i in 0..order.size {
       @entrants[i].racer == order[i].racer
         and combined_time(@entrants[i]) == combined_time(order[i])

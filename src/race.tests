@@ -44,7 +44,7 @@ test "a race buries gates and spills sugar off the table, and every gate is judg
   expect race.entrants.all(entrant => entrant.run.verdicts.size == race.hill.gates.size)
 }
 
-test "the next heat starts on the disturbed slope, with the leader last" {
+test "the next heat starts on the disturbed slope" {
   var race = Race.new(1)
   race.play_heat(steady)
   left_behind = race.hill.slope.piles
@@ -52,6 +52,18 @@ test "the next heat starts on the disturbed slope, with the leader last" {
   for _ in 0..countdown_ticks { race.tick() }
   expect race.heat == 2 and race.hill.slope.piles == left_behind
   expect left_behind != race.hill.slope.spilled
+}
+
+test "the leader starts last, whoever was best in the last heat" {
+  order = each([Racer.you, :mote, :pip, :clove], [Racer.clove, :pip, :mote, :you])
+  var race = Race.new(1)
+  race.play_heat(none)
+  race.start_next_heat()
+  race.play_heat(none)
+  race.rig_totals(racer => 20_000 - (order.find(racer) else panic("everyone is in the order")))
+
+  race.start_next_heat()
+  expect race.entrants.map(entrant => entrant.racer) == order
   expect race.entrants.map(entrant => race.place(entrant)) == [4, 3, 2, 1]
 }
 
@@ -93,14 +105,12 @@ test "penalties count toward a place, and a tie shares it" {
   expect race.entrants.map(entrant => race.place(entrant)) == [2, 1, 2, 4]
 }
 
-// Rewrites the first two heats, so that each entrant's total is the one that's given for it.
+// Rewrites the earlier heats, so that each entrant's total is the one that's given for it.
 fn Race.rig_totals(edit self, total_of: fn(Racer) -> Hundredths) {
   for edit entrant in @entrants {
-    rest = total_of(entrant.racer) - entrant.run.score().with_penalties()
-    entrant.earlier_heats = [
-      Score { time: 2000, misses: 1 },
-      Score { time: rest - 2200, misses: 0 },
-    ]
+    entrant.earlier_heats = List.filled(@heat - 2, Score { time: 2000, misses: 1 })
+    rest = total_of(entrant.racer) - entrant.total()
+    entrant.earlier_heats.push(Score { time: rest, misses: 0 })
   }
 }
 
