@@ -25,10 +25,6 @@ pub fn welcome() -> Card {
   }
 }
 
-pub fn paused() -> Card {
-  Card { title: "Paused", lines: ["Press Space to carry on."] }
-}
-
 fn headline(race: Race) -> Text {
   if not race.is_over() { return "After heat {race.heat} of {heat_count}" }
   announce(race.winners())

@@ -24,6 +24,24 @@ test "a slide carries a skier who is just ahead of it, and not one who is furthe
   expect not hill.carries(Cell { column: 14, row: 4 })
 }
 
+test "it takes three moving cells to carry a skier, at the skis or up to two rows behind" {
+  skier = Cell { column: 14, row: 40 }
+  var hill = pitch_and_shelf()
+  hill.marks[skier.index()] = :sliding
+  hill.marks[Cell { column: 14, row: 39 }.index()] = :settling
+  expect not hill.carries(skier)
+
+  // An x is where a third one carries the skier. The two that are moving already are shown by o.
+  places = [".....", ".xxx.", ".xox.", ".xox.", "....."]
+  for down, line in places {
+    for across, place in line.char_list() {
+      var tried = copy hill
+      tried.marks[Cell { column: 12 + across, row: 37 + down }.index()] = :sliding
+      expect tried.carries(skier) == (place == 'x')
+    }
+  }
+}
+
 test "a slide comes to rest, and buries the gate at the foot of its pitch" {
   var hill = with_slide_at(Cell { column: 14, row: 10 })
   expect not hill.is_still()

@@ -28,9 +28,13 @@ fn played(seed: u32, style: Style?) -> Race {
   race
 }
 
+// The rivals are good enough to beat a `steady` skier on about half of all heaps.
+const sharp = Style { reaction: 1, wobble: 0 }
+
 test "skiing the gates wins, and going straight down comes last" {
   seed = u32(each(1, 2))
-  (careful, idle) = (played(seed, steady), played(seed, none))
+  (careful, idle) = (played(seed, sharp), played(seed, none))
+  expect careful.player().scores().all(score => score.misses == 0)
   expect careful.place(careful.player()) == 1
   expect idle.place(idle.player()) == 4
 }
