@@ -1,6 +1,7 @@
 // The proof that every heat ends. The game doesn't call this, since view.stet is driven by the
 // terminal, but it makes the same calls.
 import ./app { App }
+import ./race
 import ./skier { Steer }
 
 // The proof holds for any answers, so the player may press any number of keys before each tick.
@@ -14,6 +15,7 @@ pub fn play_heat(edit app: App) {
 
   // **Every heat ends.**
   claim terminates
+  claim never panics except [race.out_of_ticks]
   claim app.screen is :results and app.race.is_heat_over()
 
   loop {

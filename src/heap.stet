@@ -2,7 +2,7 @@
 // them where the slides come to rest.
 import math { tau }
 import random { Rng }
-import ./slope { Slope, allowed_step, cell_count, length, width }
+import ./slope { Column, Row, Slope, allowed_step, cell_count, length, width }
 
 // The grains that each row stands above the next. The game is sensitive to a pitch's: at 6 few
 // slides reach a gate, and at 6.5 the first heat brings down nearly all that can fall.
@@ -25,12 +25,20 @@ fn profile(edit rng: Rng, rows: Size) -> List<F64> {
   heights
 }
 
+spec fn is_under_steepest_heap(piles: [Size]) -> Bool {
+  every i, height in piles { height <= allowed_step * (length - i / width) }
+}
+
 pub fn spill(edit rng: Rng) -> Slope {
   heights = profile(edit rng, length)
   phase = rng.float() * tau
   var piles = List.filled(cell_count, Size(0))
   for row in reverse 0..length {
+    invariant is_under_steepest_heap(piles)
+
     for column in 0..width {
+      invariant is_under_steepest_heap(piles)
+
       swell = 2.0 * (F64(column) / 3.5 + phase).sin() * (F64(row) / 9.0).sin()
       grit = 2.0 * rng.float() - 1.0
       wanted = (heights[length - 1 - row] + swell + grit).round()
@@ -38,11 +46,14 @@ pub fn spill(edit rng: Rng) -> Slope {
     }
   }
 
+  prove every height in piles { height <= allowed_step * length }
   Slope.new(piles)
 }
 
 // The tallest pile that can stand there without toppling onto the row below.
-fn tallest_standing(piles: [Size], column: Int, row: Int) -> Size {
+fn tallest_standing(piles: [Size], column: Column, row: Row) -> Int {
+  require piles.size == cell_count
+
   if row == length - 1 { return allowed_step }
   below = (row + 1) * width
   neighbors = piles[below + max(column - 1, 0)..below + min(column + 2, width)]

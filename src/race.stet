@@ -26,6 +26,8 @@ pub table Racer | title: Str | start: Column | style: Style? {
 
 // A run that waits for its turn, in that position of the starting order.
 fn Racer.run_from(self, position: Size) -> Run {
+  require position < Racer.all.size
+
   Run.new(@start, countdown_ticks + position * ticks_between_starts)
 }
 
@@ -39,6 +41,7 @@ pub type Entrant {
   pub readonly run: Run,
   pilot: Pilot?,
 }
+  claim @earlier_heats.size < heat_count
 
 // A score for each heat so far, including the one that's being run.
 pub fn Entrant.scores(self) -> List<Score> { @earlier_heats + [@run.score()] }
@@ -56,7 +59,12 @@ spec fn combined_time(entrant: Entrant) -> Int {
     + 200 * entrant.run.verdicts.count(verdict => verdict is :missed)
 }
 
+spec fn Entrant.has_planned(self, hill: Hill) -> Bool {
+  if @pilot is some(pilot) { pilot.has_planned(hill.gates) }
+}
+
 fn Entrant.tick(edit self, edit hill: Hill, tick: Size) {
+  proved require @has_planned(hill)
   claim if (old @run).has_judged((old hill).gates) { @run.has_judged(hill.gates) }
   claim if @run.skier.heading == old @run.skier.heading { identical(hill.slope, (old hill).slope) }
   claim if (old @run).is_finished() {
@@ -87,11 +95,13 @@ pub type Race {
   claim every method except [steer, tick] { identical(@hill, old @hill) }
 
   // Nobody drops out, and everyone is scored for each heat and judged at each gate.
+  claim @entrants.size == Racer.all.size
   claim every racer: Racer {
     any entrant in @entrants { entrant.racer == racer }
   }
   claim every entrant in @entrants { entrant.earlier_heats.size == @heat - 1 }
   claim every entrant in @entrants { entrant.run.has_judged(@hill.gates) }
+  claim every entrant in @entrants { entrant.has_planned(@hill) }
 
 pub fn Race.new(seed: u32) -> Race {
   var rng = random.new(seed)
@@ -189,8 +199,10 @@ pub fn Race.tick(edit self) {
     @hill.slide()
   }
 
-  @ticks += 1
+  @ticks = Size.of(@ticks + 1) else out_of_ticks()
 }
+
+pub fn out_of_ticks() -> never { panic("a heat doesn't last a hundred million years") }
 
 fn Race.is_everyone_down(self) -> Bool { @entrants.all(entrant => entrant.run.is_finished()) }
 
@@ -247,6 +259,7 @@ pub fn Race.start_next_heat(edit self) {
   for position in 0..@entrants.size {
     invariant every i in 0..position {
       @entrants[i].run.ticks_to_start == countdown_ticks + i * ticks_between_starts
+        and not @entrants[i].run.is_finished()
     }
 
     invariant every i in 0..order.size {
@@ -260,6 +273,8 @@ pub fn Race.start_next_heat(edit self) {
     entrant.pilot = entrant.racer.pilot(@hill, edit @rng)
   }
 
+  // This step saves a long search.
+  prove not @entrants[0].run.is_finished()
   @heat += 1
   @ticks = 0
 }

@@ -2,7 +2,7 @@
 import ./gates { Gate, Verdict, finish_row }
 import ./hill { Hill }
 import ./skier { Skier, Steer, cell_units, has_sprayed }
-import ./slope { Column }
+import ./slope { Column, length }
 
 // Race times are in hundredths of a second, and are counted in ticks and not by the wall clock.
 pub type Hundredths = Size
@@ -10,7 +10,11 @@ pub type Hundredths = Size
 pub const tick_time = 5
 pub const miss_penalty = 200
 
+// A skier gets further down in every tick, and reaches at most one gate in it.
+const max_ticks = length * cell_units
+
 pub data Score { time: Hundredths, misses: Size }
+  where time <= tick_time * max_ticks and misses <= max_ticks
 
 pub fn Score.with_penalties(self) -> Hundredths { @time + miss_penalty * @misses }
 
@@ -21,6 +25,7 @@ pub type Run {
   // One for each gate that the skier has reached, from the top.
   pub readonly verdicts: List<Verdict> = [],
 }
+  claim @time <= tick_time * @skier.y and @verdicts.size <= @skier.y
   claim every method except [tick] { @time == old @time and @verdicts == old @verdicts }
 
 // The run has one verdict for each gate that the skier has reached, and no others.

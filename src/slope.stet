@@ -13,6 +13,9 @@ pub const allowed_step = 8
 const running_step = 6
 const shed_grains = 2
 
+// The most that a Size can count.
+const max_grains = 1 << 56
+
 pub type Column = Int where 0 <= it < width
 pub type Row = Int where 0 <= it < length
 
@@ -36,6 +39,7 @@ pub type Slope {
   pub readonly off_table: Size = 0,
 }
   claim @piles.size == cell_count and @spilled.size == cell_count
+  claim @spilled.sum() <= max_grains
 
   // **No grain is lost or made.**
   claim @piles.sum() + @off_table == @spilled.sum()
@@ -75,6 +79,7 @@ pub spec fn energy(piles: [Size]) -> Int {
 
 pub fn Slope.new(piles: List<Size>) -> Slope {
   require piles.size == cell_count
+  proved require piles.sum() <= max_grains
   claim result.piles == piles and result.off_table == 0
 
   Slope { piles, spilled: piles }
