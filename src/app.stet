@@ -58,10 +58,10 @@ pub fn App.tick(edit self) {
 }
 
 // The row of the hill to keep in view.
-pub fn App.focus(self) -> Int { @inspected else @race.player().run.skier.cell().row }
+pub fn App.focus(self) -> Row { @inspected else @race.player().run.skier.cell().row }
 
 // Moves a picture that's `rows` tall down the hill, or up if `down` is negative.
-pub fn App.scroll(edit self, down: Int, rows: Size) {
+pub fn App.scroll(edit self, down: picture.Scroll, rows: Size) {
   // A down key that's still held at the finish mustn't hide the results.
   if @screen is :results and @inspected is none and down > 0 { return }
   if @screen is :title | :results { @inspected = picture.scrolled(@focus(), down, rows) }

@@ -1,6 +1,8 @@
 // sugar [HEAP]
 //
 // Runs Sugar Bowl Slalom on the terminal until the player quits.
+must only panic explicitly
+
 import cli
 import io
 import screen_io { ScreenIo }

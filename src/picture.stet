@@ -16,6 +16,9 @@ const bowl = ["│  ❀     ❀     S U G A R     ❀     ❀  │", "╰──�
 const first_row = -2
 const floor_rows = 3
 
+// A row of the bowl, the slope or the floor, which goes on for as far as the terminal does.
+pub type PictureRow = Int where it >= first_row
+
 const white = Color.rgb(255, 255, 255)
 const wood = Color.rgb(135, 85, 35)
 const shadow = Color.rgb(115, 122, 165)
@@ -48,13 +51,15 @@ table track(heading: Heading) -> Str {
 }
 
 // The row to draw first, so that `focus` is a third of the way down a picture of that many rows.
-pub fn top_row(focus: Int, rows: Int) -> Int {
+pub fn top_row(focus: Row, rows: Size) -> PictureRow {
   max(min(focus - rows / 3, length + floor_rows - rows), first_row)
 }
 
+pub type Scroll = Int where -length <= it <= length
+
 // The focus that moves the picture that many rows down. Near an end of the hill, that's not
 // `focus + down`, since the picture has stopped following its focus there.
-pub fn scrolled(focus: Int, down: Int, rows: Int) -> Row {
+pub fn scrolled(focus: Row, down: Scroll, rows: Size) -> Row {
   (top_row(focus, rows) + rows / 3 + down).clamp(0, length - 1)
 }
 
@@ -84,7 +89,7 @@ fn texture(hill: Hill, cell: Cell) -> Str {
   }
 }
 
-fn draw_sugar(edit frame: Frame, hill: Hill, row: Int, line: Int) {
+fn draw_sugar(edit frame: Frame, hill: Hill, row: Row, line: Int) {
   for column in 0..width {
     cell = Cell { column, row }
     color = if hill.mark(cell) is :sliding | :settling { white } else { shadow }
@@ -98,7 +103,9 @@ fn draw_sugar(edit frame: Frame, hill: Hill, row: Int, line: Int) {
   draw_wall(edit frame, columns - 1, line, "WHOLE MILK   ", row, :rgb(70, 130, 200))
 }
 
-fn draw_wall(edit frame: Frame, column: Int, line: Int, label: Str, row: Int, background: Color) {
+fn draw_wall(edit frame: Frame, column: Int, line: Int, label: Str, row: Row, background: Color) {
+  require label.size > 0 and label.is_ascii()
+
   at = row % label.size
   frame.put(column, line, label[at..at + 1], Style { color: white, background, bold: true })
 }
@@ -108,7 +115,7 @@ fn draw_band(edit frame: Frame, line: Int, text: Str, style: Style) {
   frame.put((columns - text.char_count()) / 2, line, text, style)
 }
 
-fn draw_row(edit frame: Frame, hill: Hill, row: Int, line: Int) {
+fn draw_row(edit frame: Frame, hill: Hill, row: PictureRow, line: Int) {
   if row < 0 {
     china = Style { color: white, background: :rgb(50, 90, 170), bold: true }
     return draw_band(edit frame, line, bowl[row - first_row], china)
@@ -134,7 +141,17 @@ fn draw_row(edit frame: Frame, hill: Hill, row: Int, line: Int) {
 }
 
 // Writes on the sugar, keeping its color. `x` counts characters from the left wall.
-fn write_on(edit frame: Frame, hill: Hill, top: Int, x: Int, row: Int, text: Str, color: Color) {
+fn write_on(
+  edit frame: Frame,
+  hill: Hill,
+  top: PictureRow,
+  x: Int,
+  row: Int,
+  text: Str,
+  color: Color,
+) {
+  require x < columns
+
   for i, char in text.char_list() {
     if Cell.at((x + i).floor_div(2), row) is some(cell) {
       style = Style { color, background: ground(hill, cell), bold: true }
@@ -144,7 +161,7 @@ fn write_on(edit frame: Frame, hill: Hill, top: Int, x: Int, row: Int, text: Str
 }
 
 // `verdict` is the player's, once the player has reached the gate.
-fn draw_gate(edit frame: Frame, hill: Hill, top: Int, gate: Gate, verdict: Verdict?) {
+fn draw_gate(edit frame: Frame, hill: Hill, top: PictureRow, gate: Gate, verdict: Verdict?) {
   (left, right) = (2 * gate.left, 2 * gate.right + 1)
   frill = if gate.left + gate.right < width { red } else { blue }
   (label, color) = match verdict {
@@ -177,7 +194,7 @@ fn draw_gate(edit frame: Frame, hill: Hill, top: Int, gate: Gate, verdict: Verdi
   }
 }
 
-fn draw_skier(edit frame: Frame, hill: Hill, top: Int, entrant: Entrant) {
+fn draw_skier(edit frame: Frame, hill: Hill, top: PictureRow, entrant: Entrant) {
   skier = entrant.run.skier
   (x, row) = (skier.x * 2 / cell_units, skier.cell().row)
   (left, right) = skis(skier.heading)
@@ -190,14 +207,14 @@ fn draw_skier(edit frame: Frame, hill: Hill, top: Int, entrant: Entrant) {
 }
 
 // The countdown is under the player, since that's where they're looking.
-fn draw_countdown(edit frame: Frame, hill: Hill, top: Int, run: Run) {
+fn draw_countdown(edit frame: Frame, hill: Hill, top: PictureRow, run: Run) {
   if run.ticks_to_start == 0 { return }
   (x, row) = (run.skier.x * 2 / cell_units, run.skier.cell().row)
   write_on(edit frame, hill, top, x, row + 1, "{run.seconds_to_start()}", red)
 }
 
 // Draws that many rows of the hill, with the row `focus` in view.
-pub fn draw(race: Race, focus: Int, rows: Size) -> Frame {
+pub fn draw(race: Race, focus: Row, rows: Size) -> Frame {
   var frame = Frame.new((columns, rows))
   top = top_row(focus, rows)
   for line in 0..rows { draw_row(edit frame, race.hill, top + line, line) }

@@ -31,7 +31,7 @@ fn gate_symbol(gate: Gate, verdict: Verdict?) -> (Str, Style) {
   }
 }
 
-fn draw_progress(edit frame: Frame, line: Int, run: Run) {
+fn draw_progress(edit frame: Frame, line: Size, run: Run) {
   if run.ticks_to_start > 0 {
     frame.put(0, line, "Start in {run.seconds_to_start()}", bold)
   } else if run.is_finished() {
@@ -73,7 +73,7 @@ pub fn draw(race: Race, seed: u32, rows: Size) -> Frame {
 
   slope = race.hill.slope
   frame.put(0, 14, "Grains", faint)
-  draw_pair(edit frame, 15, "On slope", slope.piles.sum().with_commas(), Style {})
+  draw_pair(edit frame, 15, "On slope", slope.grains().with_commas(), Style {})
   draw_pair(edit frame, 16, "Off table", slope.off_table.with_commas(), Style {})
   frame
 }

@@ -91,6 +91,15 @@ pub fn Slope.height(self, cell: Cell) -> Size {
   @piles[cell.index()]
 }
 
+// The grains that are still on the slope.
+pub fn Slope.grains(self) -> Size {
+  claim result + @off_table == @spilled.sum()
+
+  var total = 0
+  for height in @piles { total += height }
+  total
+}
+
 // How many grains deeper the sugar is than when it was spilled. It's negative in a rut.
 pub fn Slope.gain(self, cell: Cell) -> Int { @piles[cell.index()] - @spilled[cell.index()] }
 

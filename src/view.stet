@@ -83,6 +83,8 @@ fn card(app: App) -> Card? {
 }
 
 fn draw(edit frame: Frame, app: App) {
+  if frame.columns < min_columns or frame.rows < min_rows { panic("the canvas fills the terminal") }
+
   left = (frame.columns - min_columns) / 2
   var hill = picture.draw(app.race, app.focus(), frame.rows - 1)
   if card(app) is some(shown) { shown.draw(edit hill) }
