@@ -21,16 +21,16 @@ You are `|@|`. White sugar is gentle, and blue is steep, fast and ready to slide
 
 ## What's proved
 - **No grain is lost or made.** The grains on the slope and those counted off the table always add up to what was spilled.
-- **Only a pile that's too steep topples.** In each step of a slide, a pile gets lower only if it stood more than the allowed number of grains above a neighbor, and higher only beside such a pile. Grains leave the table only when a pile in the last row is too steep. That the number is 8, and how much a pile sheds, are only tested.
-- **Nothing is smoothed over.** Only a turn or a toppling pile moves a grain, and a turn changes only the piles just behind the skis. Gliding moves none. Pausing and starting the next heat change no pile, gate or track. How much a turn pushes, and to which side, are only tested.
+- **Only a pile that's too steep topples.** In each step of a slide, a pile gets lower only if it stood more than the allowed number of grains above a neighbor, and higher only beside such a pile. One that an earlier fall in that step has propped up doesn't topple. Grains leave the table only when a pile in the last row is too steep. That the number is 8, and how much a pile sheds, are only tested.
+- **Nothing is smoothed over.** A turn pushes grains from the pile behind the skis to the next one on its outside, unless that's a wall, and moves no others. Gliding moves none, and sugar that's at rest stays put until somebody turns. Pausing and starting the next heat change no pile, gate or track, and a race is never replaced before it's over. How many grains each speed pushes is only tested.
 - **Gates.** Every skier is judged once at every gate of every heat, on reaching its row. It's a miss exactly when the gate is standing and the skier is outside its toothpicks. A slide or a turn buries a gate exactly when the sugar in it has risen 3 grains on average, and no gate moves or comes back. That a course has at least 11 gates, which start out standing and can be reached, is only tested.
-- **Times.** A skier's clock runs only from their start to the finish line, and is rounded up to a hundredth of a second. The keys steer only the player. That the clock keeps real time is only tested.
-- **The lowest combined time wins.** A race is over only when all four have skied three heats, and everyone carries their time and penalties from one heat to the next. A skier's place is one more than the number with a lower total, and the final headline is made from exactly those with the lowest. Its wording is only tested.
-- **Every heat ends,** whichever way and however often the player turns. Everyone gets down, every slide comes to rest, and then the results come up, and never sooner. This holds as long as ticks keep coming and none panics. That the terminal sends them, and how long a heat takes, are only tested.
+- **Times.** A skier's clock runs only from their start to the finish line, and is rounded up to a hundredth of a second. The keys steer only the player. That the clock keeps real time, and stops for a stalled terminal, is only tested.
+- **The lowest combined time wins.** A race is over only when all four have skied three heats, and everyone carries their time and penalties from one heat to the next, in which those with lower totals start later. A skier's place is one more than the number with a lower total, and the final headline is made from exactly those with the lowest. Its wording is only tested.
+- **Every heat ends,** whichever way and however often the player turns. Everyone gets down, every slide comes to rest, and then the results come up, and never sooner. No tick or turn panics on the way, short of a heat of a hundred million years. This holds as long as ticks keep coming. That the terminal sends them, and how long a heat takes, are only tested.
 
-The proofs stop short of the screen. Tests read it to check that the gates, the player and the finish are drawn where they're judged, that the two counts of grains add up, and that the panel and the results give the right times, verdicts and winner. Spilling the heap, speeds and rides, the rivals, the starting order and the keys are only tested too.
+The proofs stop short of the screen. Tests read it to check that the gates, the player and the finish are drawn where they're judged, that the two counts of grains add up, and that the panel and the results give the right times, verdicts and winner. They also check the scrolling, and that nothing is drawn in the color behind it, even in 16 colors. Spilling the heap, speeds and rides, the rivals and the keys are only tested too.
 
-The game isn't proved never to panic. Indexes and arithmetic that aren't proved are checked as it runs.
+The game's own indexes and arithmetic are all proved to be in range. Setting up and drawing aren't proved never to panic, since they call libraries, and check a few assumptions as they run.
 
 ## The code
 | In src/ | What it has |
