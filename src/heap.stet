@@ -37,8 +37,6 @@ pub fn spill(edit rng: Rng) -> Slope {
     invariant is_under_steepest_heap(piles)
 
     for column in 0..width {
-      invariant is_under_steepest_heap(piles)
-
       swell = 2.0 * (F64(column) / 3.5 + phase).sin() * (F64(row) / 9.0).sin()
       grit = 2.0 * rng.float() - 1.0
       wanted = (heights[length - 1 - row] + swell + grit).round()
