@@ -1,10 +1,7 @@
 # Notes
 
 ## Open questions about the spec
-- Who is the player racing? "The lowest combined time wins" needs others, so three computer skiers share each heat with the player.
-- Does a buried gate still count? Here it doesn't: nobody is penalized for a gate that they can't see.
-- Should loose sugar cover a track? Here a track is drawn until its own pile topples, so it hides a heap that lands on it, which still slows a skier. About one heap in twelve is hidden by the last heat. Drawing the heap would hide some tracks instead.
-- Does a slide carry only those "just ahead" of it? Here it also carries a skier who is in it or right beside it. It could hold them back or ignore them instead.
+None.
 
 ## Rules that must always hold
 1. **No grain is lost or made.** Every grain is on the slope, or has been counted off the table.
@@ -18,12 +15,14 @@
 - A pile has eight neighbors, and may stand 8 grains above each. One that topples sheds 2 grains to each neighbor that's more than 6 below it.
 - Walls hold the top and the sides. Grains leave only over the table's edge, below the finish, which counts as a neighbor of height 0.
 - A turn costs 5% of the skier's speed, and pushes more grains the faster it's made. It pushes none if a wall is on its outside. Nobody can turn before their start.
-- A slide carries a skier once 3 of 9 cells are moving: the three across the skis, and the two rows behind those.
+- A slide carries a skier once 3 of 9 cells are moving: the three across the skis, and the two rows behind those. So it also carries one who is in it or right beside it.
+- Loose sugar covers a track, whichever came first: `∴` where the sugar has risen 3 or 4 grains, and `∴∴` from 5. The track shows again if the rise drops below 3, and only its pile's toppling wipes it out. Moving sugar, gates, the finish line and skiers are drawn over a heap, and a track over `‿` and `·`.
 - A skier who is on a toothpick has passed the gate. It's the skier's body that counts, and not a ski.
-- A gate is buried once the sugar in it has risen 3 grains on average, whether a slide or a turn put it there, and stays buried for the rest of the race.
+- A gate is buried once the sugar in it has risen 3 grains on average, whether a slide or a turn put it there, and stays buried for the rest of the race. A buried gate counts for nobody.
+- Three computer rivals share each heat with the player.
 - Skiers start 0.7 seconds apart, each with their own clock, and pass through one another. After the first heat, the leader starts last.
 - A heat ends when everyone is down and the last slide has stopped. Slides run faster once everyone is down.
 - Times are counted in the game's ticks, to a hundredth of a second, so a slow terminal costs no time. Equal totals share a place.
-- The race pauses if the terminal becomes too small, or if it stalls and holds a tick up for 0.4 seconds. A stall is noticed only once the buffers on the way to the terminal are full, so over a network the race may run on for a while first.
+- The race pauses if the terminal becomes too small, or if it stalls and holds a tick up for 0.4 seconds.
 - Ctrl-Z stops the race, and it goes on at once when the program is resumed.
 - A heap's number is from 0 to 4,294,967,295. A rematch spills that heap afresh, and a new heap is the next number, or 0 after the last. Nothing is saved.

@@ -6,7 +6,7 @@ A terminal game. Race three other tiny skiers down a heap of spilled sugar. Ever
     tmp/main        # a random heap
     tmp/main 3      # heap 3, which always starts out the same
 
-It needs a terminal of at least 80 by 20, and looks best in full color.
+It needs a terminal of at least 80 by 20, and looks best in full color. The race pauses if the terminal stalls, but over a network a stall is noticed late, once the buffers on the way are full, so the race may run on for a while first.
 
 | Key | What it does |
 |-|-|
