@@ -1,4 +1,5 @@
 import ./cards
+import ./slope { Cell }
 
 const steady = Style { reaction: 3, wobble: 0 }
 
@@ -167,4 +168,22 @@ test "a heat ends whatever the player presses" (seed: u32, keys: [Steer?; 12]) {
   }
 
   expect race.player().run.verdicts.size == race.hill.gates.size
+}
+
+test "heap 3 with no steering always gives the same times, gates and spill" {
+  race = played(3, none)
+  totals = race.entrants.map(entrant => (entrant.total(), entrant.racer)).sorted_by(pair => pair.0)
+  expect totals == [(6197, :clove), (7285, :mote), (7716, :pip), (9818, :you)]
+  expect race.hill.gates.count(gate => gate.is_buried) == 5 and race.hill.slope.off_table == 84
+}
+
+test "piles that no ski or slide reaches keep their grains all through a race" {
+  var race = Race.new(3)
+  cells = [Cell { column: 3, row: 0 }, Cell { column: 3, row: 1 }]
+  expect cells.map(cell => race.hill.slope.height(cell)) == [734, 728]
+  for heat in 1..=3 {
+    if heat > 1 { race.start_next_heat() }
+    race.play_heat(none)
+    expect cells.map(cell => race.hill.slope.height(cell)) == [734, 728]
+  }
 }
