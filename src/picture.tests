@@ -1,5 +1,5 @@
 import random
-import ./skier { Steer }
+import ./skier { Skier, Steer }
 import ./slope { Slope, cell_count }
 
 fn whole_hill(race: Race) -> Text { draw(race, 0, length + floor_rows - first_row).text() }
@@ -97,4 +97,39 @@ test "the clock stops on the line that's drawn" {
   while not race.player().run.is_finished() { race.tick() }
   line = lines_around(race, race.player().run.skier.cell().row)[1]
   expect line.contains("|@|") and line.contains("▀▄")
+}
+
+// The two characters that a line of the picture has for that column of the slope.
+fn shown_in(line: Str, column: Int) -> Text {
+  chars = line.pad_end(columns).char_list()
+  "{chars[1 + 2 * column]}{chars[2 + 2 * column]}"
+}
+
+test "a loose heap shows on a track, and a smaller rise or a rut doesn't" {
+  var race = Race.new(3)
+  while not race.is_heat_over() { race.tick() }
+  for (row, column, gain, shown) in [
+    (12, 13, 4, "∴ "),
+    (11, 12, 3, "∴ "),
+    (79, 19, 5, "∴∴"),
+    (13, 13, 2, "||"),
+    (87, 16, -5, "||"),
+  ] {
+    cell = Cell { column, row }
+    expect race.hill.mark(cell) is :track(_) and race.hill.slope.gain(cell) == gain
+    expect shown_in(lines_around(race, row)[1], column) == shown
+  }
+}
+
+test "a track shows again once a turn has pushed the heap off it" {
+  cell = Cell { column: 14, row: 1 }
+  var slope = Slope.new(List.filled(cell_count, Size(50))), skier = Skier.new(14)
+  slope.push(Cell { column: 0, row: 100 }, cell, 4)
+  var hill = Hill(slope, [])
+  while skier.cell().row == cell.row { hill.glide(edit skier) }
+  expect texture(hill, cell) == "∴ "
+
+  hill.turn(edit skier, :left)
+  hill.slide()
+  expect hill.slope.gain(cell) == 1 and texture(hill, cell) == "||"
 }
