@@ -133,3 +133,52 @@ test "a track shows again once a turn has pushed the heap off it" {
   hill.slide()
   expect hill.slope.gain(cell) == 1 and texture(hill, cell) == "||"
 }
+
+// Whether a gate, the finish line, a skier or the countdown may be drawn on that cell.
+fn may_be_covered(race: Race, cell: Cell) -> Bool {
+  cell.row == finish_row
+    or race.hill.gates.any(gate => {
+      gate.row - 1 <= cell.row <= gate.row and gate.left <= cell.column <= gate.right
+    })
+    or race.entrants.any(entrant => {
+      at = entrant.run.skier.cell()
+      rows_below = if entrant.run.ticks_to_start > 0 { 1 } else { 0 }
+      at.row <= cell.row <= at.row + rows_below and (at.column - cell.column).abs() <= 1
+    })
+}
+
+// This is about as long as three heats.
+type RaceTicks = Int where 0 <= it <= 1800
+
+// The keys are pressed over and over, each for two ticks.
+test "every loose heap can be seen, and so can every track that isn't under one" (
+  seed: u32,
+  keys: [Steer?; 12],
+  ticks: RaceTicks,
+) {
+  set_time_limit(120s)
+  var race = Race.new(seed)
+  for tick in 0..ticks {
+    if race.is_over() { break }
+    if race.is_heat_over() { race.start_next_heat() }
+    if keys[tick / 2 % keys.size] is some(key) { race.steer(key) }
+    race.tick()
+  }
+
+  lines = whole_hill(race).split('\n').map(line => copy line)
+  expect lines[finish_row - first_row].count("∴") == 0
+  for row in 0..length {
+    for column in 0..width {
+      cell = Cell { column, row }
+      if may_be_covered(race, cell) { continue }
+      (shown, gain) = (shown_in(lines[row - first_row], column), race.hill.slope.gain(cell))
+      mark = race.hill.mark(cell)
+      if mark is :sliding | :settling {
+        expect shown is "▒▒" | "░░"
+      } else {
+        expect (shown == "∴ ") == (3 <= gain <= 4) and (shown == "∴∴") == (gain >= 5)
+        expect (shown is "//" | "||" | `\\`) == (mark is :track(_) and gain < 3)
+      }
+    }
+  }
+}
