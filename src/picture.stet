@@ -80,9 +80,10 @@ fn texture(hill: Hill, cell: Cell) -> Str {
   match hill.mark(cell) {
     :sliding => "▒▒"
     :settling => "░░"
+    // A loose heap slows a skier, so it covers a track.
+    _ if gain >= 5 => "∴∴"
+    _ if gain >= 3 => "∴ "
     :track(heading) => track(heading)
-    :bare if gain >= 5 => "∴∴"
-    :bare if gain >= 3 => "∴ "
     :bare if gain <= -5 => "‿ "
     :bare if hill.slope.drop(cell, 0, 1) >= allowed_step => "· "
     :bare => "  "
