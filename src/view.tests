@@ -1,13 +1,20 @@
 // A Session runs the view with no terminal.
 import colors
 import screen_io { ScreenIo }
+import system { FakeLog, FakeStdin, FakeStdout }
 import tasks
 import ./app { Screen }
+import ./race { Race }
+
+with Log = FakeLog.new(),
+  Stdin = FakeStdin { input: [], stays_open: true },
+  Stdout, Console = FakeStdout.new()
 
 const left = "\x1b[D"
 const right = "\x1b[C"
 const up = "\x1b[A"
 const down = "\x1b[B"
+const ctrl_z = "\x1a"
 
 type Game { app: App, session: ui.Session }
 
@@ -324,6 +331,94 @@ test "the player skis no further than a stalled terminal shows" (skied: TimeSkie
 
   // The stall may begin and end partway through a tick.
   expect (10 * app.race.player().run.time - shown).abs() <= 100
+}
+
+// A terminal whose player stays in the shell for `away` after a Ctrl-Z. It's the event loop that
+// suspends the program, so a Session won't do.
+type ShellTerminal { away: Duration }
+
+ShellTerminal is ScreenIo {
+  fn size(self) -> (Int, Int) { (80, 24) }
+  fn palette(self) -> colors.ColorSupport { :plain }
+  fn is_full_screen(self) -> Bool { true }
+  fn hold(self) {}
+  fn release(self) {}
+  fn write(self, _text: Str) {}
+
+  fn draw(self, text: Str) -> ScreenIo.draw {
+    Stdout.write(text)
+    :done
+  }
+
+  fn suspend(self) -> ScreenIo.suspend {
+    Log.line("suspended")
+    _ = tasks.sleep(@away)
+    :resumed
+  }
+
+  fn read(self, max_bytes: Size) -> ScreenIo.read {
+    if Stdin.read(max_bytes) is :ok(bytes) { :bytes(bytes) } else { :canceled }
+  }
+
+  fn wait_for_resize(self) -> ScreenIo.wait_for_resize {
+    _ = tasks.sleep(24h)
+    :canceled
+  }
+}
+
+// Runs the event loop, types each of the keys that long after the last, and then quits.
+fn Game.play(edit self, away: Duration, keys: [(Duration, Str)]) {
+  var at = 0ms
+  for (wait, text) in keys {
+    at += wait
+    Stdin.after(at, text)
+  }
+
+  Stdin.after(at + 1ms, "q")
+  with ScreenIo = ShellTerminal { away } {
+    _ = ui.run(edit @app, (edit draft, edit provider) => with ui.View = edit provider {
+      show(edit draft)
+    })
+  }
+}
+
+// What the event loop has left on the terminal.
+fn drawn() -> Text {
+  var pane = tui.Pane.new(80, 24, 0)
+  _ = pane.push(Stdout.out)
+  pane.frame(0).text()
+}
+
+fn last_line(screen: Str) -> Text { copy (screen.lines().last() else panic("no lines")).trim() }
+
+// Everything that a tick or a turn can change.
+fn is_same_race(race: Race, other: Race) -> Bool {
+  (race.heat, race.ticks) == (other.heat, other.ticks)
+    and race.hill == other.hill
+    and race.entrants == other.entrants
+}
+
+test "after Ctrl-Z the race waits where it was, until one press of Space" {
+  run_as_written()
+  var game = Game.new()
+  _ = game.press(" ")
+  for _ in 0..119 { game.app.tick() }
+  left_at = game.app.race
+  expect left_at.player().run.time == 325
+
+  game.play(away: 3s, keys: [(10ms, ctrl_z), (5s, left)])
+  expect Log.lines == ["suspended"] and last_line(drawn()).starts_with("PAUSED")
+  expect is_same_race(game.app.race, left_at)
+
+  game.play(away: 3s, keys: [(10ms, " "), (1010ms, "")])
+  expect game.app.screen == :racing and game.app.race.player().run.time == 425
+}
+
+test "after Ctrl-Z in the countdown, it's paused with the same count" {
+  run_as_written()
+  var game = Game.new()
+  game.play(away: 3s, keys: [(10ms, " "), (1s, ctrl_z), (5s, "")])
+  expect last_line(drawn()).starts_with("PAUSED") and drawn().contains("Start in 2")
 }
 
 // The text that a terminal with those colors would show in the color of its background.
