@@ -421,6 +421,81 @@ test "after Ctrl-Z in the countdown, it's paused with the same count" {
   expect last_line(drawn()).starts_with("PAUSED") and drawn().contains("Start in 2")
 }
 
+type Stage =
+  | title
+  | looking_before
+  | countdown
+  | skiing
+  | paused
+  | finished_early
+  | results
+  | looking_after
+  | final_results
+
+fn Game.at(stage: Stage) -> Game {
+  var game = Game.new()
+  _ = game.press(if stage is :title { "" } else if stage is :looking_before { down } else { " " })
+  match stage {
+    :title | :looking_before | :countdown => {}
+    :skiing | :paused => for _ in 0..70 { game.app.tick() }
+    :finished_early => while not game.app.race.player().run.is_finished() { game.app.tick() }
+    :results | :looking_after | :final_results => _ = game.finish_heat()
+  }
+
+  if stage is :paused { _ = game.press(" ") }
+  if stage is :looking_after { _ = game.press(up) }
+  while stage is :final_results and not game.app.is_race_over() {
+    _ = game.press(" ")
+    _ = game.finish_heat()
+  }
+
+  game
+}
+
+// Checks a trip to the shell against a twin game that stops at the moment of the Ctrl-Z. `behind`
+// was meant for the shell, but reaches the game along with the Ctrl-Z.
+fn check_trip(take twin: Game, before: Duration, away: Duration, behind: Str = "") {
+  var game = Game { ..Game.new(), app: twin.app }
+  twin.play(away, [(before - 1ms, "")])
+  twin.app.pause()
+
+  game.play(away, [(before, ctrl_z + behind), (away + 500ms, left)])
+  expect Log.lines == ["suspended"]
+  expect game.app.screen == twin.app.screen and is_same_race(game.app.race, twin.app.race)
+  expect drawn().trim_end() == twin.screen().trim_end()
+}
+
+test "after Ctrl-Z a heat is paused, and every other screen is as it was" {
+  run_as_written()
+  stage = each(Stage.all)
+  check_trip(Game.at(stage), before: 10ms, away: 3s)
+  is_in_heat = stage is :countdown | :skiing | :paused | :finished_early
+  expect last_line(drawn()).starts_with("PAUSED") == is_in_heat
+}
+
+test "keys that are typed right behind Ctrl-Z don't reach the game" {
+  run_as_written()
+  check_trip(Game.at(each(Stage.all)), before: 10ms, away: 3s, behind: "ls -r\r")
+}
+
+type Ticks = Int where 0 <= it <= 600
+
+// These are in milliseconds.
+type Lead = Int where 1 <= it <= 100
+type Away = Int where 0 <= it <= 3_600_000
+
+test "a trip to the shell costs nothing, whenever it starts and however long it takes" (
+  ticks: Ticks,
+  before: Lead,
+  away: Away,
+) {
+  run_as_written()
+  set_time_limit(120s)
+  var game = Game.at(:countdown)
+  for _ in 0..ticks { game.app.tick() }
+  check_trip(game, Duration.from_ms(before), Duration.from_ms(away))
+}
+
 // The text that a terminal with those colors would show in the color of its background.
 fn invisible_text(app: App, palette: colors.ColorSupport) -> List<Text> {
   // The whole hill fits in this many rows.
@@ -455,8 +530,6 @@ fn is_invisible(style: Style) -> Bool {
 test "the blue gates can be seen on blue sugar in 16 colors" {
   expect invisible_text(App.new(3), :ansi16) == []
 }
-
-type Ticks = Int where 0 <= it <= 600
 
 test "nothing is drawn in the color that's behind it" (seed: u32, ticks: Ticks) {
   set_time_limit(120s)
