@@ -10,6 +10,8 @@ None.
 4. **I'm penalized only for a gate that I missed,** once, and never for one that's buried. Every gate is judged, and where it's drawn.
 5. **The lowest combined time wins,** over all three heats and with the penalties added.
 6. **Every heat ends.** No skier gets stuck, and every slide comes to rest.
+7. **No track ever hides a loose heap.**
+8. **Going to the shell and back costs me no time and no gate.**
 
 ## Other rules
 - A pile has eight neighbors, and may stand 8 grains above each. One that topples sheds 2 grains to each neighbor that's more than 6 below it.
@@ -24,5 +26,5 @@ None.
 - A heat ends when everyone is down and the last slide has stopped. Slides run faster once everyone is down.
 - Times are counted in the game's ticks, to a hundredth of a second, so a slow terminal costs no time. Equal totals share a place.
 - The race pauses if the terminal becomes too small, or if it stalls and holds a tick up for 0.4 seconds.
-- Ctrl-Z stops the race, and it goes on at once when the program is resumed.
+- Ctrl-Z gives the player their shell, with the terminal put back. A heat comes back paused just where it was, until Space is pressed, even in the countdown or the wait after the player's finish. Every other screen comes back as it was.
 - A heap's number is from 0 to 4,294,967,295. A rematch spills that heap afresh, and a new heap is the next number, or 0 after the last. Nothing is saved.

@@ -15,6 +15,7 @@ It needs a terminal of at least 80 by 20, and looks best in full color. The race
 | Space | Start a heat, pause, or carry on |
 | ↑ ↓ or w s | Look over the slope, before or after a heat |
 | r, n | After a race, play the same heap again, or a new one |
+| Ctrl-Z | Go to the shell. After `fg`, a heat is paused until you press Space. |
 | q | Quit |
 
 You are `|@|`. White sugar is gentle, and blue is steep, fast and ready to slide. Gold `▒▒` is sliding: stay just ahead of it for a ride, or turn hard to get off. Loose heaps `∴` slow you down, `‿` is where sugar has been scoured away, and `·` is a pile that's about to topple.

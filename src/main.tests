@@ -32,6 +32,19 @@ test "the terminal is put back after SIGTERM" {
   expect Terminal.mode is :normal and Signals.exit_signal == :term
 }
 
+test "Ctrl-Z puts the terminal back for the shell, and the heat returns paused" {
+  run_as_written()
+  Stdin.after(1s, " ")
+  Stdin.after(2s, "\x1a")
+  Stdin.after(3s, "q")
+  expect main() == 0
+
+  // These leave the alternate screen, and enter it.
+  (_, some(shell)) = Stdout.out.cut_bytes("\x1b[?1049l") else panic("it kept the screen")
+  (_, some(back)) = shell.cut_bytes("\x1b[?1049h") else panic("it didn't come back")
+  expect back.contains("PAUSED") and not back.contains("Space pause")
+}
+
 test "it says so if there's no terminal" {
   Terminal.attached = false
   expect main() == 1 and Log.lines.any(line => line.contains("can't use the terminal"))

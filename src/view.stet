@@ -24,6 +24,12 @@ pub fn show(edit app: App) {
   // All three heats use one slope, so nothing else may start afresh.
   claim never uses App.new except [App.play_again]
 
+  // The key is passed on to the event loop, which suspends the program.
+  ui.intercept_keys(event => {
+    if event is :key(:char('z'), :ctrl) { app.pause() }
+    false
+  })
+
   ui.with_size((columns, rows) => {
     if columns < min_columns or rows < min_rows {
       app.pause()
