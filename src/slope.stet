@@ -32,11 +32,17 @@ pub fn Cell.index(self) -> Size { @row * width + @column }
 // The eight neighbors, as (columns across, rows down). The lower ones are fed first.
 const directions = [(0, 1), (-1, 1), (1, 1), (-1, 0), (1, 0), (0, -1), (-1, -1), (1, -1)]
 
+// One push by a ski or one pile's fall, with the piles as they were just before it.
+spec data Move { cause: Cause, before: List<Size> }
+type Cause = pushed(from: Cell, onto: Cell) | toppled(Cell)
+
 pub type Slope {
   pub readonly piles: List<Size>,
   // The piles as they were before anyone skied on them.
   pub readonly spilled: List<Size>,
   pub readonly off_table: Size = 0,
+  // Every move since then. Only proofs read this, so the game doesn't store it.
+  history: ProofOnly<List<Move>> = proof_only([]),
 }
   claim @piles.size == cell_count and @spilled.size == cell_count
   claim @spilled.sum() <= max_grains
@@ -45,7 +51,10 @@ pub type Slope {
   claim @piles.sum() + @off_table == @spilled.sum()
   claim every method { @spilled == old @spilled }
 
-  // **Nothing is smoothed over.** `shed` is a part of toppling, and main.stet limits who calls it.
+  // **Nothing is smoothed over.** Any code that changes a pile has to account for it by a move.
+  claim leads_to(@spilled, @history, @piles)
+
+  // `shed` is a part of toppling, and main.stet limits who calls it.
   claim every method except [push, shed] { has_only_toppled(old self, self) }
 
 // The spec's rule for toppling. The floor beyond the table's edge counts as a neighbor of height 0.
@@ -69,6 +78,26 @@ pub spec fn has_only_toppled(before: Slope, after: Slope) -> Bool {
 
 spec fn touches(cell: Cell, other: Cell) -> Bool {
   -1 <= cell.column - other.column <= 1 and -1 <= cell.row - other.row <= 1
+}
+
+// A push changes only its two piles. A fall takes grains only from a pile that stood too high, and
+// gives them only to its neighbors.
+spec fn Move.explains(self, after: [Size]) -> Bool {
+  @before.size == cell_count and after.size == cell_count and match @cause {
+    :pushed(from, onto) => every cell: Cell {
+      cell == from or cell == onto or after[cell.index()] == @before[cell.index()]
+    }
+    :toppled(source) => stands_too_high(@before, source) and every cell: Cell {
+      (cell == source or after[cell.index()] >= @before[cell.index()])
+        and (touches(source, cell) or after[cell.index()] == @before[cell.index()])
+    }
+  }
+}
+
+// These moves, and nothing between them, have turned the spilled heap into `piles`.
+spec fn leads_to(spilled: [Size], moves: [Move], piles: [Size]) -> Bool {
+  last = moves.last() else return piles == spilled
+  last.explains(piles) and leads_to(spilled, moves[..moves.size - 1], last.before)
 }
 
 pub spec fn energy(piles: [Size]) -> Int {
@@ -127,6 +156,7 @@ pub fn Slope.push(edit self, from: Cell, onto: Cell, grains: Size) {
 
   claim if from != onto { @height(from) == max((old self).height(from) - grains, 0) }
 
+  @history = proof_only(@history + [Move { cause: :pushed(from, onto), before: @piles }])
   moved = min(grains, @height(from))
   @piles[from.index()] -= moved
   @piles[onto.index()] += moved
@@ -144,6 +174,7 @@ fn Slope.topple(edit self, cell: Cell) -> Bool {
   claim cell.row == length - 1 or @off_table == old @off_table
 
   if not @is_too_steep(cell) { return false }
+  @history = proof_only(@history + [Move { cause: :toppled(cell), before: @piles }])
 
   // Every other row is mirrored, so that slides don't drift to one side.
   mirror = if cell.row % 2 == 0 { 1 } else { -1 }
@@ -153,6 +184,8 @@ fn Slope.topple(edit self, cell: Cell) -> Bool {
 
 fn Slope.shed(edit self, cell: Cell, across: Int, down: Int) {
   require -1 <= across <= 1 and -1 <= down <= 1
+  proved require @history.last() is some(move) and move.cause == :toppled(cell)
+  claim @history == old @history
   claim every i in 0..cell_count { i == cell.index() or @piles[i] >= (old @piles)[i] }
   claim every other: Cell {
     touches(cell, other) or @height(other) == (old self).height(other)

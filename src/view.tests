@@ -391,10 +391,11 @@ fn drawn() -> Text {
 
 fn last_line(screen: Str) -> Text { copy (screen.lines().last() else panic("no lines")).trim() }
 
-// Everything that a tick or a turn can change.
+// Compares all that a tick or a turn can change. The picture has the gates and the marks.
 fn is_same_race(race: Race, other: Race) -> Bool {
   (race.heat, race.ticks) == (other.heat, other.ticks)
-    and race.hill == other.hill
+    and race.hill.slope.piles == other.hill.slope.piles
+    and picture.draw(race, 0, 155).text() == picture.draw(other, 0, 155).text()
     and race.entrants == other.entrants
 }
 
