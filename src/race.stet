@@ -94,6 +94,13 @@ pub type Race {
   claim every method { @hill.slope.spilled == old @hill.slope.spilled }
   claim every method except [steer, tick] { identical(@hill, old @hill) }
 
+  // **Nothing is smoothed over.** Every move is a push or a fall, and a push takes a turn.
+  claim every method {
+    if has_nobody_turned(old @entrants, @entrants) {
+      @hill.slope.pushes() == (old @hill).slope.pushes()
+    }
+  }
+
   // Nobody drops out, and everyone is scored for each heat and judged at each gate.
   claim @entrants.size == Racer.all.size
   claim every racer: Racer {

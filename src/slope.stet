@@ -56,6 +56,7 @@ pub type Slope {
 
   // `shed` is a part of toppling, and main.stet limits who calls it.
   claim every method except [push, shed] { has_only_toppled(old self, self) }
+  claim every method except [push] { @pushes() == (old self).pushes() }
 
 // The spec's rule for toppling. The floor beyond the table's edge counts as a neighbor of height 0.
 pub spec fn stands_too_high(piles: [Size], cell: Cell) -> Bool {
@@ -99,6 +100,9 @@ spec fn leads_to(spilled: [Size], moves: [Move], piles: [Size]) -> Bool {
   last = moves.last() else return piles == spilled
   last.explains(piles) and leads_to(spilled, moves[..moves.size - 1], last.before)
 }
+
+// How many of the moves so far have been pushes.
+pub spec fn Slope.pushes(self) -> Int { @history.count(move => move.cause is :pushed(_, _)) }
 
 pub spec fn energy(piles: [Size]) -> Int {
   claim result >= 0
