@@ -1,5 +1,5 @@
 import ./cards
-import ./slope { Cell }
+import ./slope { Cell, Slope }
 
 const steady = Style { reaction: 3, wobble: 0 }
 
@@ -185,5 +185,31 @@ test "piles that no ski or slide reaches keep their grains all through a race" {
     if heat > 1 { race.start_next_heat() }
     race.play_heat(none)
     expect cells.map(cell => race.hill.slope.height(cell)) == [734, 728]
+  }
+}
+
+// Makes on `slope` the turn that took a skier from `before` to the heading of `after`.
+fn replay_turn(edit slope: Slope, before: Run, after: Run) {
+  var skier = copy before.skier
+  if skier.heading == after.skier.heading { return }
+  steer = Steer.all.first_where(key => skier.heading.after(key) == after.skier.heading)
+  skier.turn(steer else panic("no key makes that turn"), edit slope)
+}
+
+// A second slope gets the skiers' turns and the steps of the slides, and nothing else.
+test "in every tick, only the turns and the slides move grains" (seed: u32, keys: [Steer?; 12]) {
+  set_time_limit(120s)
+  var race = Race.new(seed), bare = copy race.hill.slope
+  while not race.is_heat_over() {
+    player = race.player().run
+    if keys[race.ticks / 2 % keys.size] is some(key) { race.steer(key) }
+    replay_turn(edit bare, player, race.player().run)
+
+    (runs, is_even) = (race.entrants.map(entrant => entrant.run), race.ticks % 2 == 0)
+    race.tick()
+    for i, entrant in race.entrants { replay_turn(edit bare, runs[i], entrant.run) }
+    steps = if race.is_everyone_down() { 4 } else if is_even { 1 } else { 0 }
+    for _ in 0..steps { _ = bare.slide() }
+    expect race.hill.slope.piles == bare.piles
   }
 }
