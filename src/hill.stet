@@ -3,7 +3,7 @@ import random { Rng }
 import ./gates { Gate, is_course, is_covered }
 import ./heap
 import ./skier { Heading, Skier, Steer, has_sprayed }
-import ./slope { Cell, Slope, cell_count, energy, has_only_toppled }
+import ./slope { Cell, Slope, cell_count, energy, has_only_toppled, stands_too_high }
 
 // A cell that has just toppled is `sliding`, and after one more step it's `settling`.
 pub type Mark = bare | track(Heading) | sliding | settling
@@ -21,6 +21,15 @@ pub type Hill { pub readonly slope: Slope, pub readonly gates: List<Gate>, marks
 
   // **Nothing is smoothed over.** Only a turn or a toppling pile moves a grain.
   claim every method except [turn] { has_only_toppled(old @slope, @slope) }
+
+  // Loose sugar only covers a track. Nothing wipes one out unless its own pile is too steep.
+  claim every method {
+    every cell: Cell {
+      if (old self).mark(cell) is :track(_) and @mark(cell) is not :track(_) {
+        stands_too_high((old @slope).piles, cell)
+      }
+    }
+  }
 
   // No gate moves or comes back up, and one is buried just when sugar has really piled up in it.
   claim every gate in @gates { gate.is_buried or not is_covered(gate, @slope) }
