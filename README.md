@@ -18,14 +18,15 @@ It needs a terminal of at least 80 by 20, and looks best in full color. The race
 | Ctrl-Z | Go to the shell. After `fg`, a heat is paused until you press Space. |
 | q | Quit |
 
-You are `|@|`. White sugar is gentle, and blue is steep, fast and ready to slide. Gold `▒▒` is sliding: stay just ahead of it for a ride, or turn hard to get off. Loose heaps `∴` slow you down, `‿` is where sugar has been scoured away, and `·` is a pile that's about to topple.
+You are `|@|`. White sugar is gentle, and blue is steep, fast and ready to slide. Gold `▒▒` is sliding: stay just ahead of it for a ride, or turn hard to get off. Loose heaps `∴` slow you down and cover any track, `‿` is where sugar has been scoured away, and `·` is a pile that's about to topple.
 
 ## What's proved
 - **No grain is lost or made.** The grains on the slope and those counted off the table always add up to what was spilled.
 - **Only a pile that's too steep topples.** In each step of a slide, a pile gets lower only if it stood more than the allowed number of grains above a neighbor, and higher only beside such a pile. One that an earlier fall in that step has propped up doesn't topple. Grains leave the table only when a pile in the last row is too steep. That the number is 8, and how much a pile sheds, are only tested.
-- **Nothing is smoothed over.** A turn pushes grains from the pile behind the skis to the next one on its outside, unless that's a wall, and moves no others. Gliding moves none, and sugar that's at rest stays put until somebody turns. Pausing and starting the next heat change no pile, gate or track, and a race is never replaced before it's over. How many grains each speed pushes is only tested.
+- **Nothing is smoothed over.** Whichever code changes a pile, it's by a push between two piles, or by the fall of one that's too steep, which raises only its neighbors. Nothing is pushed in a tick in which nobody turns, even while a slide runs. A turn pushes grains from the pile behind the skis to the next one on its outside, unless that's a wall, and moves no others. Gliding moves none, and sugar that's at rest stays put until somebody turns. Pausing and starting the next heat change no pile, gate or track, and a race is never replaced before it's over. How many grains each speed pushes is only tested, and so is that a tick with a turn in it makes no other push.
+- **Tracks.** Gliding, turning and a slide's step wipe out a track only if its own pile is too steep. That a loose heap is drawn over a track, which shows again once the heap has gone, is only tested.
 - **Gates.** Every skier is judged once at every gate of every heat, on reaching its row. It's a miss exactly when the gate is standing and the skier is outside its toothpicks. A slide or a turn buries a gate exactly when the sugar in it has risen 3 grains on average, and no gate moves or comes back. That a course has at least 11 gates, which start out standing and can be reached, is only tested.
-- **Times.** A skier's clock runs only from their start to the finish line, and is rounded up to a hundredth of a second. The keys steer only the player. That the clock keeps real time, and stops for a stalled terminal, is only tested.
+- **Times.** A skier's clock runs only from their start to the finish line, and is rounded up to a hundredth of a second. The keys steer only the player. That the clock keeps real time, and stops for a stalled terminal or for Ctrl-Z, is only tested.
 - **The lowest combined time wins.** A race is over only when all four have skied three heats, and everyone carries their time and penalties from one heat to the next, in which those with lower totals start later. A skier's place is one more than the number with a lower total, and the final headline is made from exactly those with the lowest. Its wording is only tested.
 - **Every heat ends,** whichever way and however often the player turns. Everyone gets down, every slide comes to rest, and then the results come up, and never sooner. No tick or turn panics on the way, short of a heat of a hundred million years. This holds as long as ticks keep coming. That the terminal sends them, and how long a heat takes, are only tested.
 
