@@ -41,7 +41,7 @@ pub type Slope {
   // The piles as they were before anyone skied on them.
   pub readonly spilled: List<Size>,
   pub readonly off_table: Size = 0,
-  // Every move since then. Only proofs read this, so the game doesn't store it.
+  // Every move since the spill. Only proofs read this, so the game doesn't store it.
   history: ProofOnly<List<Move>> = proof_only([]),
 }
   claim @piles.size == cell_count and @spilled.size == cell_count
@@ -186,6 +186,7 @@ fn Slope.topple(edit self, cell: Cell) -> Bool {
   true
 }
 
+// What's shed counts toward the fall that `topple` has entered in the history.
 fn Slope.shed(edit self, cell: Cell, across: Int, down: Int) {
   require -1 <= across <= 1 and -1 <= down <= 1
   proved require @history.last() is some(move) and move.cause == :toppled(cell)
