@@ -1,7 +1,8 @@
 # Notes
 
 ## Open questions about the spec
-None.
+- Is an empty file a damaged book? It's taken to be one, since it may be a book that was cut off, so `--book` needs a file that's missing or is a book.
+- Should `b`, ← and → work while the player looks over the slope? They don't, since the card isn't up then.
 
 ## Rules that must always hold
 1. **No grain is lost or made.** Every grain is on the slope, or has been counted off the table.
@@ -12,6 +13,10 @@ None.
 6. **Every heat ends.** No skier gets stuck, and every slide comes to rest.
 7. **No track ever hides a loose heap.**
 8. **Going to the shell and back costs me no time and no gate.**
+9. **A record is the total of a whole race that I skied on that heap in that class.** It's never lost, and only a lower total replaces it. That holds if the game is killed while saving, or other games are open.
+10. **The same heap, class and steering give the same race,** whatever is in the book and whatever I pressed before the start.
+11. **A race that has started is never replaced before it's over,** and keeps its class.
+12. **A book that's damaged or unreadable is left untouched.**
 
 ## Other rules
 - A pile has eight neighbors, and may stand 8 grains above each. One that topples sheds 2 grains to each neighbor that's more than 6 below it.
@@ -21,10 +26,19 @@ None.
 - Loose sugar covers a track, whichever came first: `∴` where the sugar has risen 3 or 4 grains, and `∴∴` from 5. The track shows again if the rise drops below 3, and only its pile's toppling wipes it out. Moving sugar, gates, the finish line and skiers are drawn over a heap, and a track over `‿` and `·`.
 - A skier who is on a toothpick has passed the gate. It's the skier's body that counts, and not a ski.
 - A gate is buried once the sugar in it has risen 3 grains on average, whether a slide or a turn put it there, and stays buried for the rest of the race. A buried gate counts for nobody.
-- Three computer rivals share each heat with the player.
+- Three computer rivals share each heat with the player. The class changes only the seconds between a rival's keys, and how many cells off the rival may aim. For Pip, Clove and Mote, those are 0.25 and 2.2, 0.30 and 2.0, and 0.35 and 1.8 in Teaspoon; 0.25 and 1.5, 0.15 and 1.1, and 0.30 and 1.9 in Tablespoon; and 0.10 and 0.7, 0.10 and 0.4, and 0.05 and 1.3 in Ladle.
+- The game opens on Tablespoon. Choosing a class stops at the ends, and `r` and `n` keep it.
+- Every skier has a solid badge in their own color. No countdown shows before heat 1 starts. Everything fits 80 by 20, and can be read in 16 colors.
 - Skiers start 0.7 seconds apart, each with their own clock, and pass through one another. After the first heat, the leader starts last.
 - A heat ends when everyone is down and the last slide has stopped. Slides run faster once everyone is down.
 - Times are counted in the game's ticks, to a hundredth of a second, so a slow terminal costs no time. Equal totals share a place.
 - The race pauses if the terminal becomes too small, or if it stalls and holds a tick up for 0.4 seconds.
 - Ctrl-Z gives the player their shell, with the terminal put back. A heat comes back paused just where it was, until Space is pressed, even in the countdown or the wait after the player's finish. Every other screen comes back as it was.
-- A heap's number is from 0 to 4,294,967,295. A rematch spills that heap afresh, and a new heap is the next number, or 0 after the last. Nothing is saved.
+- A heap's number is from 0 to 4,294,967,295. A rematch spills that heap afresh, and a new heap is the next number, or 0 after the last.
+- A record has the player's total, place and splits. It's saved as the final results come up, win or lose, if it beats what's in the book at that moment. An equal total leaves the old record, and a race that's quit sooner leaves nothing. Nothing else is saved.
+- A split is the player's combined time with penalties, at each gate, buried or not, and at each finish. The panel compares the latest with the record that stood when heat 1 started, and keeps that up until the next split, even between heats.
+- The book is read each time a title card or the list comes up, and when heat 1 starts. A card or a list that's already up doesn't change when another game sets a record.
+- The list opens from the title card or the final results, with the most recently set record first. Choosing stops at the ends. Only ↑, ↓, Enter, `b` and quitting work there.
+- A missing book is empty, and is made with its folders at the first record. One that has been changed by hand counts as damaged. With no home folder and no `--book`, the book counts as unreadable.
+- A race that started without a readable book is still saved, if the book can be read by its end.
+- A save waits up to 5 seconds for another game's. If it fails, the results say "Record not saved", and it isn't tried again.
