@@ -8,7 +8,6 @@ import ./slope { Row }
 pub type Screen = title | racing | paused | results
 
 pub type App {
-  pub readonly seed: u32,
   pub readonly race: Race,
   pub readonly screen: Screen = :title,
   // Outside a heat, the player can look over the slope. This is the row that they've scrolled to.
@@ -23,7 +22,7 @@ pub type App {
   // The results are never shown early.
   claim if @screen is :results { @race.is_heat_over() }
 
-pub fn App.new(seed: u32) -> App { App { seed, race: Race.new(seed) } }
+pub fn App.new(seed: u32) -> App { App { race: Race.new(seed) } }
 
 // Starts, pauses or resumes a heat. It leaves the final results up.
 pub fn App.start_or_pause(edit self) {
@@ -75,6 +74,7 @@ pub fn App.play_again(edit self, is_new_heap: Bool) {
   claim (old @race).is_over() or identical(self, old self)
 
   if @is_race_over() {
-    self = App.new(if is_new_heap { @seed +% 1 } else { @seed })
+    heap = @race.contest.heap
+    self = App.new(if is_new_heap { heap +% 1 } else { heap })
   }
 }

@@ -17,12 +17,35 @@ const ticks_per_slide = 2
 const hurried_slides_per_tick = 4
 
 // They start the first heat in this order.
-pub table Racer | title: Str | start: Column | style: Style? {
-  pip           | "Pip"      | 11            | Style { reaction: 5, wobble: 1500 }
-  you           | "You"      | 13            | none
-  clove         | "Clove"    | 15            | Style { reaction: 3, wobble: 1100 }
-  mote          | "Mote"     | 17            | Style { reaction: 6, wobble: 1900 }
+pub table Racer | title: Str | start: Column {
+  pip           | "Pip"      | 11
+  you           | "You"      | 13
+  clove         | "Clove"    | 15
+  mote          | "Mote"     | 17
 }
+
+// How good the rivals are, from the weakest field to the strongest.
+pub table Class | title: Str {
+  teaspoon      | "Teaspoon"
+  tablespoon    | "Tablespoon"
+  ladle         | "Ladle"
+}
+
+table style_of(racer: Racer, class: Class) -> Style? {
+  :you   | _           => none
+  :pip   | :teaspoon   => Style { reaction: 5, wobble: 2200 }
+  :clove | :teaspoon   => Style { reaction: 6, wobble: 2000 }
+  :mote  | :teaspoon   => Style { reaction: 7, wobble: 1800 }
+  :pip   | :tablespoon => Style { reaction: 5, wobble: 1500 }
+  :clove | :tablespoon => Style { reaction: 3, wobble: 1100 }
+  :mote  | :tablespoon => Style { reaction: 6, wobble: 1900 }
+  :pip   | :ladle      => Style { reaction: 2, wobble: 700 }
+  :clove | :ladle      => Style { reaction: 2, wobble: 400 }
+  :mote  | :ladle      => Style { reaction: 1, wobble: 1300 }
+}
+
+// All that a race depends on, apart from the player's steering.
+pub data Contest { heap: u32, class: Class }
 
 // A run that waits for its turn, in that position of the starting order.
 fn Racer.run_from(self, position: Size) -> Run {
@@ -31,8 +54,8 @@ fn Racer.run_from(self, position: Size) -> Run {
   Run.new(@start, countdown_ticks + position * ticks_between_starts)
 }
 
-fn Racer.pilot(self, hill: Hill, edit rng: Rng) -> Pilot? {
-  @style.map(style => Pilot(style, hill.gates, edit rng))
+fn Racer.pilot(self, class: Class, hill: Hill, edit rng: Rng) -> Pilot? {
+  style_of(self, class).map(style => Pilot(style, hill.gates, edit rng))
 }
 
 pub type Entrant {
@@ -83,6 +106,7 @@ fn Entrant.tick(edit self, edit hill: Hill, tick: Size) {
 pub type Heat = Int where 1 <= it <= heat_count
 
 pub type Race {
+  pub readonly contest: Contest,
   pub readonly hill: Hill,
   // In the order that they start this heat.
   pub readonly entrants: List<Entrant>,
@@ -90,6 +114,8 @@ pub type Race {
   pub readonly ticks: Size = 0,
   rng: Rng,
 }
+  claim every method { @contest == old @contest }
+
   // The hill is never swapped, so the slope's count of its grains covers the whole race.
   claim every method { @hill.slope.spilled == old @hill.slope.spilled }
   claim every method except [steer, tick] { identical(@hill, old @hill) }
@@ -110,18 +136,20 @@ pub type Race {
   claim every entrant in @entrants { entrant.run.has_judged(@hill.gates) }
   claim every entrant in @entrants { entrant.has_planned(@hill) }
 
-pub fn Race.new(seed: u32) -> Race {
-  var rng = random.new(seed)
+pub fn Race.new(heap: u32, class: Class = :tablespoon) -> Race {
+  claim result.contest == Contest { heap, class }
+
+  var rng = random.new(heap)
   hill = Hill.spill(edit rng)
   entrants = Racer.all.map(racer => Entrant {
     racer,
     earlier_heats: [],
     run: racer.run_from(Int(racer)),
-    pilot: racer.pilot(hill, edit rng),
+    pilot: racer.pilot(class, hill, edit rng),
   })
 
   prove every racer: Racer { entrants[Int(racer)].racer == racer }
-  Race { hill, entrants, rng }
+  Race { contest: Contest { heap, class }, hill, entrants, rng }
 }
 
 pub fn Race.player(self) -> read Entrant {
@@ -277,7 +305,7 @@ pub fn Race.start_next_heat(edit self) {
     edit entrant = @entrants[position]
     entrant.earlier_heats.push(entrant.run.score())
     entrant.run = entrant.racer.run_from(position)
-    entrant.pilot = entrant.racer.pilot(@hill, edit @rng)
+    entrant.pilot = entrant.racer.pilot(@contest.class, @hill, edit @rng)
   }
 
   // This step saves a long search.

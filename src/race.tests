@@ -18,8 +18,8 @@ fn Race.play_heat(edit self, style: Style?) {
   }
 }
 
-fn played(seed: u32, style: Style?) -> Race {
-  var race = Race.new(seed)
+fn played(seed: u32, style: Style?, class: Class = :tablespoon) -> Race {
+  var race = Race.new(seed, class)
   race.play_heat(style)
   while not race.is_over() {
     race.start_next_heat()
@@ -175,6 +175,23 @@ test "heap 3 with no steering always gives the same times, gates and spill" {
   totals = race.entrants.map(entrant => (entrant.total(), entrant.racer)).sorted_by(pair => pair.0)
   expect totals == [(6197, :clove), (7285, :mote), (7716, :pip), (9818, :you)]
   expect race.hill.gates.count(gate => gate.is_buried) == 5 and race.hill.slope.off_table == 84
+}
+
+test "heap 3 with no steering has its own times, gates and spill in the other classes" {
+  (class, expected, buried, fallen) = each(
+    (Class.teaspoon, "Pip 7751, Clove 8456, Mote 9142, You 10389", 3, 92),
+    (Class.ladle, "Clove 6247, Pip 6442, Mote 6545, You 10003", 4, 1234),
+  )
+  race = played(3, none, class)
+  order = race.entrants.sorted_by(entrant => entrant.total())
+  expect order.map(entrant => "{entrant.racer.title} {entrant.total()}").join(", ") == expected
+  expect race.hill.slope.off_table == fallen
+  expect race.hill.gates.count(gate => gate.is_buried) == buried
+}
+
+test "every class has the same heap and gates" (seed: u32, class: Class) {
+  (hill, usual) = (Race.new(seed, class).hill, Race.new(seed).hill)
+  expect hill.slope.piles == usual.slope.piles and hill.gates == usual.gates
 }
 
 test "piles that no ski or slide reaches keep their grains all through a race" {

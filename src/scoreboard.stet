@@ -49,10 +49,10 @@ fn draw_pair(edit frame: Frame, line: Int, label: Str, value: Str, style: Style)
   frame.put(columns - value.char_count(), line, value, style)
 }
 
-pub fn draw(race: Race, seed: u32, rows: Size) -> Frame {
+pub fn draw(race: Race, rows: Size) -> Frame {
   var frame = Frame.new((columns, rows))
   frame.put(0, 0, "SUGAR BOWL SLALOM", bold)
-  frame.put(0, 1, "Heap {seed}", faint)
+  frame.put(0, 1, "Heap {race.contest.heap}", faint)
   frame.put(0, 3, "Heat {race.heat} of {heat_count}", bold)
 
   run = race.player().run
@@ -83,10 +83,10 @@ expect score_text(Score { time: 7, misses: 12 }) == "  0.07 +24"
 
 test "it counts down, and then shows the gates, the times and the grains" {
   var race = Race.new(1)
-  expect draw(race, 1, 19).text().contains("Start in 3")
+  expect draw(race, 19).text().contains("Start in 3")
 
   while not race.is_heat_over() { race.tick() }
-  (text, score) = (draw(race, 1, 19).text(), race.player().run.score())
+  (text, score) = (draw(race, 19).text(), race.player().run.score())
   expect text.count("✗") == score.misses and text.contains(score_text(score).trim())
   expect text.contains(race.hill.slope.piles.sum().with_commas())
 }
@@ -97,7 +97,7 @@ test "it gives each skier their own time, and each gate the player's verdict" {
   race.start_next_heat()
   while race.player().run.verdicts.size < 6 { race.tick() }
 
-  text = draw(race, 3, 19).text()
+  text = draw(race, 19).text()
   lines = text.lines()
   expect lines[3] == "Heat 2 of 3"
   for i, entrant in race.entrants {

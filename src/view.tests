@@ -243,7 +243,7 @@ test "the heap after the last one is heap 0" {
     expect game.finish_heat().contains("Heap 4294967295")
   }
 
-  expect game.press("n").contains("Heap 0") and game.app.seed == 0
+  expect game.press("n").contains("Heap 0") and game.app.race.contest.heap == 0
 }
 
 test "the race goes on at 80 by 20, and pauses at one column or row less" {
