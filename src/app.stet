@@ -1,6 +1,6 @@
 // The state of the interface, and what the player can do to it.
 import ./picture
-import ./race { Race }
+import ./race { Class, Race }
 import ./skier { Steer }
 import ./slope { Row }
 
@@ -14,15 +14,42 @@ pub type App {
   pub readonly inspected: Row? = none,
 }
   // Until there's a new race, the hill changes only while a heat is being skied.
-  claim every method except [play_again, steer, tick] { identical(@race.hill, old @race.hill) }
-  claim every method except [play_again] {
+  claim every method except [play_again, choose_class, steer, tick] {
+    identical(@race.hill, old @race.hill)
+  }
+  claim every method except [play_again, choose_class] {
     old @screen is :racing or identical(@race.hill, old @race.hill)
+  }
+
+  // **A race that has started is never replaced before it's over,** and keeps its class.
+  claim if @screen is :title { @race.heat == 1 and @race.ticks == 0 }
+  claim every method {
+    if (old self).is_mid_race() {
+      @screen is :racing | :paused | :results and @race.contest == old @race.contest
+    }
   }
 
   // The results are never shown early.
   claim if @screen is :results { @race.is_heat_over() }
 
-pub fn App.new(seed: u32) -> App { App { race: Race.new(seed) } }
+pub fn App.new(heap: u32, class: Class = :tablespoon) -> App { App { race: Race.new(heap, class) } }
+
+spec fn App.is_mid_race(self) -> Bool {
+  @screen is :racing | :paused or @screen is :results and not @race.is_over()
+}
+
+pub fn App.is_title_card_up(self) -> Bool { @screen is :title and @inspected is none }
+
+// Moves one class down or up, on the title card. The rivals plan their lines as a race is made, so
+// this makes a new one, which can't depend on the classes that were passed on the way.
+pub fn App.choose_class(edit self, is_harder: Bool) {
+  claim old @screen is :title or identical(self, old self)
+  claim @race.contest.heap == old @race.contest.heap
+
+  if not @is_title_card_up() { return }
+  position = Int(@race.contest.class) + if is_harder { 1 } else { -1 }
+  if Class.all.get(position) is some(class) { self = App.new(@race.contest.heap, class) }
+}
 
 // Starts, pauses or resumes a heat. It leaves the final results up.
 pub fn App.start_or_pause(edit self) {
@@ -72,9 +99,10 @@ pub fn App.is_race_over(self) -> Bool { @screen is :results and @race.is_over() 
 pub fn App.play_again(edit self, is_new_heap: Bool) {
   // A race is never thrown away before it's over.
   claim (old @race).is_over() or identical(self, old self)
+  claim @race.contest.class == old @race.contest.class
 
   if @is_race_over() {
     heap = @race.contest.heap
-    self = App.new(if is_new_heap { heap +% 1 } else { heap })
+    self = App.new(if is_new_heap { heap +% 1 } else { heap }, @race.contest.class)
   }
 }

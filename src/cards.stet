@@ -1,29 +1,37 @@
 // The cards that lie over the hill when nobody is skiing: the rules and the results.
 import extra/tui { Frame, Style }
 import ./picture
-import ./race { Race, Racer, heat_count }
+import ./race { Class, Race, Racer, heat_count }
 import ./run { miss_penalty }
 import ./scoreboard { score_text, seconds }
 
 pub data Card { title: Text, lines: List<Text> }
 
-pub fn welcome() -> Card {
+// With the title and the border, ten lines are all that fit on the smallest screen.
+pub fn welcome(class: Class) -> Card {
   Card {
     title: "SUGAR BOWL SLALOM",
     lines: [
-      "You are |@|. Ski between the toothpicks.",
-      "Each gate that you miss adds {miss_penalty / 100} seconds.",
+      "You are |@|. Ski between the toothpicks. Each gate",
+      "that you miss adds {miss_penalty / 100} seconds, unless it's buried.",
+      "On steep, blue ground a turn starts a slide ▒▒. Stay",
+      "just ahead for a fast ride, or turn hard to get off.",
+      "Three heats, one slope. The lowest combined time wins.",
       "",
-      "Every turn pushes sugar aside. On steep, blue",
-      "ground that starts a slide ▒▒. Stay just ahead",
-      "of one for a fast ride, or turn hard to get off.",
-      "A gate that gets buried no longer counts.",
-      "",
-      "Three heats, one slope, and nobody tidies up.",
-      "The lowest combined time wins.",
+      "Class {class_picker(class)}",
     ],
   }
 }
+
+// An arrow shows only if there's another class that way.
+fn class_picker(class: Class) -> Text {
+  left = if Int(class) > 0 { "←" } else { " " }
+  right = if Int(class) < Class.all.size - 1 { "→" } else { " " }
+  "{left} {class.title.pad_end(10)} {right}"
+}
+
+expect Class.all.map(class => class_picker(class))
+  == ["  Teaspoon   →", "← Tablespoon →", "← Ladle       "]
 
 fn headline(race: Race) -> Text {
   if not race.is_over() { return "After heat {race.heat} of {heat_count}" }

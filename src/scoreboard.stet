@@ -53,6 +53,7 @@ pub fn draw(race: Race, rows: Size) -> Frame {
   var frame = Frame.new((columns, rows))
   frame.put(0, 0, "SUGAR BOWL SLALOM", bold)
   frame.put(0, 1, "Heap {race.contest.heap}", faint)
+  frame.put(0, 2, race.contest.class.title, faint)
   frame.put(0, 3, "Heat {race.heat} of {heat_count}", bold)
 
   run = race.player().run

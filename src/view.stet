@@ -22,7 +22,7 @@ const scroll_rows = 4
 
 pub fn show(edit app: App) {
   // All three heats use one slope, so nothing else may start afresh.
-  claim never uses App.new except [App.play_again]
+  claim never uses App.new except [App.play_again, App.choose_class]
 
   // The key is passed on to the event loop, which suspends the program.
   ui.intercept_keys(event => {
@@ -53,8 +53,14 @@ fn is_pressed(letter: Char) -> Bool {
 
 fn handle_keys(edit app: App, picture_rows: Size) {
   if ui.is_pressed(:char(' ')) { app.start_or_pause() }
-  if ui.is_pressed(:left) or is_pressed('a') { app.steer(:left) }
-  if ui.is_pressed(:right) or is_pressed('d') { app.steer(:right) }
+  if ui.is_pressed(:left) or is_pressed('a') {
+    if app.screen is :racing { app.steer(:left) } else { app.choose_class(is_harder: false) }
+  }
+
+  if ui.is_pressed(:right) or is_pressed('d') {
+    if app.screen is :racing { app.steer(:right) } else { app.choose_class(is_harder: true) }
+  }
+
   if ui.is_pressed(:up) or is_pressed('w') { app.scroll(-scroll_rows, picture_rows) }
   if ui.is_pressed(:down) or is_pressed('s') {
     if app.screen is :racing {
@@ -71,7 +77,7 @@ fn handle_keys(edit app: App, picture_rows: Size) {
 fn key_help(app: App) -> Str {
   if app.inspected is not none { return "↑ ↓ look over the slope   Space back   q quit" }
   match app.screen {
-    :title => "Space start   ↑ ↓ look over the slope   q quit"
+    :title => "Space start   ← → class   ↑ ↓ look over the slope   q quit"
     :racing => "← → turn   ↓ point straight down   Space pause   q quit"
     :paused => "PAUSED   Space carry on   q quit"
     :results if app.is_race_over() => "r rematch   n new heap   ↑ ↓ look over the slope   q quit"
@@ -82,7 +88,7 @@ fn key_help(app: App) -> Str {
 fn card(app: App) -> Card? {
   if app.inspected is not none { return none }
   match app.screen {
-    :title => cards.welcome()
+    :title => cards.welcome(app.race.contest.class)
     :racing | :paused => none  // A card would hide the next gate until the race went on.
     :results => cards.results(app.race)
   }

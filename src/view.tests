@@ -4,7 +4,7 @@ import screen_io { ScreenIo }
 import system { FakeLog, FakeStdin, FakeStdout }
 import tasks
 import ./app { Screen }
-import ./race { Race }
+import ./race { Class, Race }
 
 with Log = FakeLog.new(),
   Stdin = FakeStdin { input: [], stays_open: true },
@@ -178,7 +178,8 @@ test "only a finished race can be left for a rematch or a new heap" {
 test "the rules fit on the smallest screen" {
   var game = Game.new((min_columns, min_rows))
   screen = game.screen()
-  expect cards.welcome().lines.all(line => screen.contains(line)) and screen.count("╯") == 2
+  expect cards.welcome(:tablespoon).lines.all(line => screen.contains(line))
+  expect screen.count("╯") == 2
 }
 
 test "the results give each heat, add them up with their penalties, and name the winner" {
@@ -460,6 +461,9 @@ fn check_trip(take twin: Game, before: Duration, away: Duration, behind: Str = "
   twin.play(away, [(before - 1ms, "")])
   twin.app.pause()
 
+  // The key that follows the trip does nothing, except on the title card.
+  if twin.app.is_title_card_up() { _ = twin.press(left) }
+
   game.play(away, [(before, ctrl_z + behind), (away + 500ms, left)])
   expect Log.lines == ["suspended"]
   expect game.app.screen == twin.app.screen and is_same_race(game.app.race, twin.app.race)
@@ -540,4 +544,46 @@ test "nothing is drawn in the color that's behind it" (seed: u32, ticks: Ticks) 
   for palette in [colors.ColorSupport.ansi16, :ansi256, :true_color] {
     expect invisible_text(app, palette) == []
   }
+}
+
+// The class that the panel shows.
+fn class_on(screen: Str) -> Class? {
+  Class.all.first_where(class => screen.lines()[2].ends_with(" {class.title}"))
+}
+
+test "the game opens on Tablespoon, and arrows and letters choose a class, stopping at the ends" {
+  (easier, harder) = each((left, right), ("a", "d"), ("A", "D"))
+  var game = Game.new()
+  for (keys, class) in [
+    ("", Class.tablespoon),
+    (easier, Class.teaspoon),
+    (easier, Class.teaspoon),
+    (harder, Class.tablespoon),
+    (harder, Class.ladle),
+    (harder, Class.ladle),
+    (easier, Class.tablespoon),
+  ] {
+    screen = game.press(keys)
+    expect class_on(screen) == class and screen.count(class.title) == 2
+    expect is_same_race(game.app.race, Race.new(1, class))
+  }
+}
+
+test "the class can be changed only on the title card" {
+  stage = each(Stage.all)
+  var game = Game.at(stage)
+  screen = game.press(each(left, right))
+  expect (class_on(screen) == :tablespoon) == (stage is not :title)
+}
+
+test "a rematch and a new heap keep the class" {
+  (key, heap) = each(("r", u32(1)), ("n", u32(2)))
+  var game = Game.new()
+  _ = game.press(right)
+  for _ in 1..=3 {
+    _ = game.press(" ")
+    expect class_on(game.finish_heat()) == :ladle
+  }
+
+  expect class_on(game.press(key)) == :ladle and is_same_race(game.app.race, Race.new(heap, :ladle))
 }
