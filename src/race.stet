@@ -62,6 +62,8 @@ pub type Entrant {
   pub readonly racer: Racer,
   pub readonly earlier_heats: List<Score>,
   pub readonly run: Run,
+  // The combined time at each gate and each finish so far, in all the heats.
+  pub readonly splits: List<Hundredths> = [],
   pilot: Pilot?,
 }
   claim @earlier_heats.size < heat_count
@@ -86,8 +88,22 @@ spec fn Entrant.has_planned(self, hill: Hill) -> Bool {
   if @pilot is some(pilot) { pilot.has_planned(hill.gates) }
 }
 
+// There's one split for each gate and each finish, so those of two races on a heap line up.
+spec fn Entrant.has_every_split(self, gates: Int) -> Bool {
+  @splits.size
+    == @earlier_heats.size * (gates + 1)
+      + @run.verdicts.size
+      + if @run.is_finished() { 1 } else { 0 }
+}
+
 fn Entrant.tick(edit self, edit hill: Hill, tick: Size) {
-  proved require @has_planned(hill)
+  proved require @has_planned(hill) and @has_every_split(hill.gates.size)
+  claim @has_every_split(hill.gates.size)
+
+  // A split is the combined time when it's taken, with that gate's penalty, and never changes.
+  claim @splits.starts_with(old @splits)
+  claim every i in old @splits.size..@splits.size { @splits[i] == combined_time(self) }
+
   claim if (old @run).has_judged((old hill).gates) { @run.has_judged(hill.gates) }
   claim if @run.skier.heading == old @run.skier.heading { identical(hill.slope, (old hill).slope) }
   claim if (old @run).is_finished() {
@@ -100,7 +116,10 @@ fn Entrant.tick(edit self, edit hill: Hill, tick: Size) {
     @run.steer(steer, edit hill)
   }
 
+  (gates_reached, was_finished) = (@run.verdicts.size, @run.is_finished())
   @run.tick(edit hill)
+  if @run.verdicts.size > gates_reached { @splits.push(@total()) }
+  if @run.is_finished() and not was_finished { @splits.push(@total()) }
 }
 
 pub type Heat = Int where 1 <= it <= heat_count
@@ -135,6 +154,7 @@ pub type Race {
   claim every entrant in @entrants { entrant.earlier_heats.size == @heat - 1 }
   claim every entrant in @entrants { entrant.run.has_judged(@hill.gates) }
   claim every entrant in @entrants { entrant.has_planned(@hill) }
+  claim every entrant in @entrants { entrant.has_every_split(@hill.gates.size) }
 
 pub fn Race.new(heap: u32, class: Class = :tablespoon) -> Race {
   claim result.contest == Contest { heap, class }

@@ -230,3 +230,31 @@ test "in every tick, only the turns and the slides move grains" (seed: u32, keys
     expect race.hill.slope.piles == bare.piles
   }
 }
+
+// The keys are pressed over and over, each for two ticks.
+test "a split is taken at every gate and finish, with the penalties so far" (
+  seed: u32,
+  class: Class,
+  keys: [Steer?; 12],
+) {
+  set_time_limit(120s)
+  var race = Race.new(seed, class), expected = List<Hundredths>(), carried = 0
+  for heat in 1..=2 {
+    if heat > 1 { race.start_next_heat() }
+    var lines = race.hill.gates.map(gate => Int(gate.row)) + [finish_row]
+    while not race.is_heat_over() {
+      if keys[race.ticks / 2 % keys.size] is some(key) { race.steer(key) }
+      race.tick()
+      run = race.player().run
+      if lines.first() is some(row) and run.skier.cell().row >= row {
+        _ = lines.remove(0)
+        expected.push(carried + run.time + 200 * run.verdicts.count(verdict => verdict is :missed))
+      }
+
+      expect race.player().splits == expected
+    }
+
+    carried = race.player().total()
+    expect expected.last() == carried
+  }
+}
