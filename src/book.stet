@@ -1,8 +1,10 @@
 // The book of the player's records: the best race for each heap and class.
+import crc
+import json { Json }
 import ./race { Contest, Race }
 import ./run { Hundredths }
 
-// Only this module can make a record, and it makes one only from a race that's over.
+// Only this module can make a record, from a race that's over or from a saved book.
 pub type Record {
   pub readonly total: Hundredths,
   pub readonly place: Size,
@@ -13,6 +15,9 @@ pub type Record {
 pub type Book { pub readonly records: Map<Contest, Record> = Map() }
   // **A record is never lost, and only a lower total replaces it.**
   claim every method { keeps_records(old self, self) }
+
+Book is Json { is_saved = true }
+Record is Json
 
 pub spec fn keeps_records(before: Book, after: Book) -> Bool {
   every contest, record in before.records {
@@ -69,4 +74,24 @@ pub fn Book.recent(self, position: Size) -> Contest {
   require position < @records.size
 
   @records.key_at(@records.size - 1 - position)
+}
+
+pub data Damaged {}
+
+// A saved book is a line of JSON, and then a line with its checksum. Without that, a damaged digit
+// could pass for a record that nobody skied.
+const checksum_size = 10
+
+fn checksum(body: [u8]) -> Text { "\n{Int(crc.crc32(0, body)).hex(8)}\n" }
+
+pub fn Book.encode(self) -> List<u8> {
+  body = json.encode(self)
+  concat([body, checksum(body)])
+}
+
+pub fn decode(saved: [u8]) -> Book fails Damaged {
+  if saved.size < checksum_size { fail Damaged {} }
+  body = saved[..saved.size - checksum_size]
+  if saved[body.size..] != checksum(body).bytes { fail Damaged {} }
+  json.decode_saved<Book>(body) catch _ { fail Damaged {} }
 }

@@ -43,3 +43,38 @@ test "each heap and class has its own record, and the latest to be set comes fir
   _ = book.enter(skied(:left_dodge))
   expect book.listed() == [usual, other_heap, ladle]
 }
+
+// This is how books have been saved, so it has to stay readable.
+const saved_book = `{"records":[[{"heap":3,"class":"tablespoon"},`
+  + `{"total":9818,"place":4,"splits":[205,9818]}],[{"heap":4294967295,"class":"ladle"},`
+  + `{"total":6000,"place":1,"splits":[6000]}]]}`
+  + "\ne4b26bd1\n"
+
+test "a saved book reads back, in the same order" {
+  book = decode(saved_book)
+  expect book.listed() == [Contest { heap: 4_294_967_295, class: :ladle }, usual]
+  expect book.records[usual] == Record { total: 9818, place: 4, splits: [205, 9818] }
+  expect book.encode() == saved_book.bytes
+}
+
+test "a book that's cut off anywhere, or has any bit changed, is damaged" {
+  for at in 0..saved_book.size {
+    expect decode(saved_book.bytes[..at]) fails Damaged {}
+    for bit in 0..8 {
+      var changed = copy saved_book.bytes
+      changed[at] ^= u8(1) << bit
+      expect decode(changed) fails Damaged {}
+    }
+  }
+}
+
+test "a book that has something unknown in it is refused, since saving would drop that" {
+  body = each(`{"records":[],"ghosts":[]}`, "porridge")
+  expect decode(body + checksum(body)) fails Damaged {}
+}
+
+test "a book that lists a heap and class twice is refused" {
+  entry = `[{"heap":3,"class":"ladle"},{"total":1,"place":1,"splits":[]}]`
+  body = `{"records":[` + "{entry},{entry}]}"
+  expect decode(body + checksum(body)) fails Damaged {}
+}
