@@ -1,4 +1,6 @@
 // The state of the interface, and what the player can do to it.
+import ./book { Book }
+import ./book_file { Receipt }
 import ./picture
 import ./race { Class, Race }
 import ./skier { Steer }
@@ -12,6 +14,13 @@ pub type App {
   pub readonly screen: Screen = :title,
   // Outside a heat, the player can look over the slope. This is the row that they've scrolled to.
   pub readonly inspected: Row? = none,
+  // The book as it was last read, or none if it couldn't be. It's frozen because every event copies
+  // the App.
+  pub readonly book: Frozen<Book>? = Frozen.of(Book.new()),
+  // Other games may set records too, so the view reads the book again whenever this is true.
+  pub readonly wants_book: Bool = true,
+  // What came of saving the race, once it's over.
+  pub readonly receipt: Receipt? = none,
 }
   // Until there's a new race, the hill changes only while a heat is being skied.
   claim every method except [play_again, choose_class, steer, tick] {
@@ -94,6 +103,16 @@ pub fn App.scroll(edit self, down: picture.Scroll, rows: Size) {
 }
 
 pub fn App.is_race_over(self) -> Bool { @screen is :results and @race.is_over() }
+
+pub fn App.see_book(edit self, take book: Book?) {
+  // **Nothing in the book changes the race.**
+  claim identical(@race, old @race)
+
+  @book = if book is some(found) { Frozen.of(found) } else { none }
+  @wants_book = false
+}
+
+pub fn App.keep_receipt(edit self, receipt: Receipt) { @receipt = receipt }
 
 // Spills the same heap afresh, or the one with the next number.
 pub fn App.play_again(edit self, is_new_heap: Bool) {

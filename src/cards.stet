@@ -1,14 +1,18 @@
 // The cards that lie over the hill when nobody is skiing: the rules and the results.
 import extra/tui { Frame, Style }
+import ./book { Book }
+import ./book_file { Receipt }
 import ./picture
-import ./race { Class, Race, Racer, heat_count }
+import ./race { Class, Contest, Race, Racer, heat_count }
 import ./run { miss_penalty }
 import ./scoreboard { score_text, seconds }
 
 pub data Card { title: Text, lines: List<Text> }
 
+const unreadable = "Can't read the record book"
+
 // With the title and the border, ten lines are all that fit on the smallest screen.
-pub fn welcome(class: Class) -> Card {
+pub fn welcome(contest: Contest, book: Frozen<Book>?) -> Card {
   Card {
     title: "SUGAR BOWL SLALOM",
     lines: [
@@ -18,9 +22,15 @@ pub fn welcome(class: Class) -> Card {
       "just ahead for a fast ride, or turn hard to get off.",
       "Three heats, one slope. The lowest combined time wins.",
       "",
-      "Class {class_picker(class)}",
+      "Class {class_picker(contest.class)}    {record_line(contest, book)}",
     ],
   }
+}
+
+fn record_line(contest: Contest, book: Frozen<Book>?) -> Text {
+  some(found) = book else return unreadable
+  record = found.records.get(contest) else return "No record yet"
+  "Record {seconds(record.total)}"
 }
 
 // An arrow shows only if there's another class that way.
@@ -50,7 +60,17 @@ expect announce([:you]) == "You win the Sugar Bowl!"
 expect announce([:clove]) == "Clove wins the Sugar Bowl"
 expect announce([:pip, :you]) == "A dead heat: Pip and You"
 
-pub fn results(race: Race) -> Card {
+fn receipt_line(receipt: Receipt) -> Text {
+  match receipt {
+    :entered(:first_record) => "First record"
+    :entered(:new_record(by)) => "New record by {seconds(by)}"
+    :entered(:record_stands(at)) => "Record stands at {seconds(at)}"
+    :unreadable => unreadable
+    :not_saved => "Record not saved"
+  }
+}
+
+pub fn results(race: Race, receipt: Receipt? = none) -> Card {
   // **The lowest combined time wins,** on the screen too.
   claim if race.is_over() { result.title == announce(race.winners()) }
 
@@ -69,6 +89,7 @@ pub fn results(race: Race) -> Card {
   buried = race.hill.gates.count(gate => gate.is_buried)
   fallen = race.hill.slope.off_table.with_commas()
   lines.append(["", "{buried.with_noun("gate", "gates")} buried, {fallen} grains off the table."])
+  if receipt is some(given) { lines.append(["", receipt_line(given)]) }
   Card { title: headline(race), lines }
 }
 

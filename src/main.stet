@@ -1,4 +1,4 @@
-// sugar [HEAP]
+// sugar [HEAP] [--book FILE]
 //
 // Runs Sugar Bowl Slalom on the terminal until the player quits.
 must only panic explicitly
@@ -9,6 +9,7 @@ import screen_io { ScreenIo }
 import terminal
 import extra/term_ui as ui
 import ./app { App }
+import ./book_file { BookFile }
 import ./run
 import ./skier
 import ./slope
@@ -21,12 +22,19 @@ claim never uses skier.Skier.turn except [run.Run.steer]
 claim never uses slope.Slope.shed except [slope.Slope.topple]
 claim never uses slope.Slope.new except [App.new]
 
+// **A record is never lost.** Nothing but a save changes a file.
+claim never uses files except [files.read, book_file.save]
+
 // Ski three heats down a heap of spilled sugar.
 data Options {
-  seed: u32?,  // the number of the heap to ski, or a random one if it's left out
+  seed: u32?,       // the number of the heap to ski, or a random one if it's left out
+  book: cli.File?,  // keep the records in this file, and not in the usual one
 }
 
-Options is cli.Cli { seed as "HEAP" }
+Options is cli.Cli {
+  seed as "HEAP"
+  book as "--book FILE"
+}
 
 // A heap that's picked at random has a number that's short enough to remember.
 const random_heaps = 100_000
@@ -35,12 +43,12 @@ const random_heaps = 100_000
 const time_to_stop = 5s
 
 // Takes over the terminal, runs the view until it ends, and then puts the terminal back.
-fn run_on_screen(edit app: App) -> ui.Ending {
+fn run_on_screen(edit app: App, file: BookFile?) -> ui.Ending {
   (ending, received) = terminal.full_screen(time_to_stop, screen => with ScreenIo = screen.io() {
     ui.run(
       edit app,
       ui.Options { uses_mouse: false },
-      (edit draft, edit provider) => with ui.View = edit provider { view.show(edit draft) },
+      (edit draft, edit provider) => with ui.View = edit provider { view.show(edit draft, file) },
     )
   })
 
@@ -52,7 +60,7 @@ fn run_on_screen(edit app: App) -> ui.Ending {
 fn main() -> u8 {
   options = cli.read<Options>("sugar") catch e { return cli.report(e) }
   var app = App.new(options.seed else u32(Random.below(random_heaps)))
-  ending = run_on_screen(edit app) catch e {
+  ending = run_on_screen(edit app, book_file.locate(options.book)) catch e {
     return io.report(1, "sugar: can't use the terminal: {e}")
   }
 

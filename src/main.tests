@@ -1,9 +1,10 @@
 // These tests run the real main on a fake terminal. Time is simulated, so waiting takes no time.
 import sockets { FakeSignals }
-import system { FakeEnv, FakeLog, FakeStdin, FakeStdout }
+import system { FakeDisk, FakeEnv, FakeLog, FakeStdin, FakeStdout }
 import unix { FakeTerminal }
 
 with Env = FakeEnv { vars: Map(), arguments: ["1"] },
+  Fs, Disk, FileInfo, FileControl = FakeDisk.new(),
   Log = FakeLog.new(),
   Signals = FakeSignals.new(),
   Stdin = FakeStdin { input: [], stays_open: true },
@@ -61,4 +62,25 @@ test "it spills the heap that's asked for" {
 test "a seed that's out of range is refused" {
   Env.arguments = [each("-1", "4294967296", "sweet")]
   expect main() == 2
+}
+
+test "a race's record goes under the home folder, or in the file that's asked for" {
+  run_as_written()
+  set_time_limit(120s)
+  (arguments, path) = each(
+    ("3", "/home/ann/.local/share/sugar-bowl-slalom/records"),
+    ("3 --book new/folder/mine", "new/folder/mine"),
+  )
+  Env.vars["HOME"] = "/home/ann"
+  Env.arguments = arguments.words().map(word => copy word)
+  for minute in 0..3 { Stdin.after(1s + 1m * minute, " ") }
+  Stdin.after(3m, "q")
+  expect main() == 0 and Stdout.out.contains("First record")
+  expect Fs.files.size == 1 and Fs.files[path].contains(`"total":9818`)
+}
+
+test "the game can be played with no home folder" {
+  run_as_written()
+  Stdin.after(1s, "q")
+  expect main() == 0 and Stdout.out.contains("Can't read the record book")
 }

@@ -2,6 +2,7 @@
 import extra/term_ui as ui
 import extra/tui { Frame, Style }
 import ./app { App }
+import ./book_file { BookFile }
 import ./cards { Card }
 import ./picture
 import ./run { tick_time }
@@ -20,9 +21,11 @@ const min_rows = 20
 
 const scroll_rows = 4
 
-pub fn show(edit app: App) {
+pub fn show(edit app: App, file: BookFile?) {
   // All three heats use one slope, so nothing else may start afresh.
   claim never uses App.new except [App.play_again, App.choose_class]
+
+  keep_book(edit app, file)
 
   // The key is passed on to the event loop, which suspends the program.
   ui.intercept_keys(event => {
@@ -44,6 +47,15 @@ pub fn show(edit app: App) {
   if app.screen is :racing and ui.after("stall {app.race.ticks}", longest_stall) { app.pause() }
   if app.screen is :racing and ui.every("tick", tick) { app.tick() }
   if is_pressed('q') { ui.quit() }
+}
+
+// Reads or saves the book if the last event called for it. This comes before any drawing or key, so
+// the final results can't be seen or left until the race has been saved.
+fn keep_book(edit app: App, file: BookFile?) {
+  claim if app.is_race_over() { app.receipt is not none }
+
+  if app.wants_book { app.see_book(book_file.read(file)) }
+  if app.is_race_over() and app.receipt is none { app.keep_receipt(book_file.save(file, app.race)) }
 }
 
 // Caps Lock shouldn't cost anyone a race.
@@ -88,9 +100,9 @@ fn key_help(app: App) -> Str {
 fn card(app: App) -> Card? {
   if app.inspected is not none { return none }
   match app.screen {
-    :title => cards.welcome(app.race.contest.class)
+    :title => cards.welcome(app.race.contest, app.book)
     :racing | :paused => none  // A card would hide the next gate until the race went on.
-    :results => cards.results(app.race)
+    :results => cards.results(app.race, app.receipt)
   }
 }
 

@@ -1,12 +1,16 @@
 // A Session runs the view with no terminal.
 import colors
+import file_details
+import io
 import screen_io { ScreenIo }
-import system { FakeLog, FakeStdin, FakeStdout }
+import system { FakeDisk, FakeLog, FakeStdin, FakeStdout }
 import tasks
 import ./app { Screen }
 import ./race { Class, Race }
+import ./races { Line, skied }
 
 with Log = FakeLog.new(),
+  Fs, Disk, FileInfo, FileControl = FakeDisk.new(),
   Stdin = FakeStdin { input: [], stays_open: true },
   Stdout, Console = FakeStdout.new()
 
@@ -16,6 +20,8 @@ const up = "\x1b[A"
 const down = "\x1b[B"
 const ctrl_z = "\x1a"
 
+fn shelved() -> BookFile { BookFile { path: "games/book", folder: "games" } }
+
 type Game { app: App, session: ui.Session }
 
 fn Game.new(size: (Int, Int) = (80, 24)) -> Game {
@@ -23,7 +29,9 @@ fn Game.new(size: (Int, Int) = (80, 24)) -> Game {
 }
 
 fn Game.screen(edit self) -> Text {
-  @session.render((edit provider) => with ui.View = edit provider { show(edit @app) }).text()
+  @session
+    .render((edit provider) => with ui.View = edit provider { show(edit @app, shelved()) })
+    .text()
 }
 
 // Returns the screen after these keys.
@@ -178,7 +186,8 @@ test "only a finished race can be left for a rematch or a new heap" {
 test "the rules fit on the smallest screen" {
   var game = Game.new((min_columns, min_rows))
   screen = game.screen()
-  expect cards.welcome(:tablespoon).lines.all(line => screen.contains(line))
+  expect cards.welcome(game.app.race.contest, game.app.book).lines
+    .all(line => screen.contains(line))
   expect screen.count("╯") == 2
 }
 
@@ -303,7 +312,7 @@ fn after_stall(start: Duration, stall: Duration) -> App {
   stalls_at = Clock.monotonic() + start
   with ScreenIo = StallingTerminal { stalls_at, wakes_at: stalls_at + stall } {
     _ = ui.run(edit app, (edit draft, edit provider) => with ui.View = edit provider {
-      show(edit draft)
+      show(edit draft, shelved())
     })
   }
 
@@ -378,7 +387,7 @@ fn Game.play(edit self, away: Duration, keys: [(Duration, Str)]) {
   Stdin.after(at + 1ms, "q")
   with ScreenIo = ShellTerminal { away } {
     _ = ui.run(edit @app, (edit draft, edit provider) => with ui.View = edit provider {
-      show(edit draft)
+      show(edit draft, shelved())
     })
   }
 }
@@ -586,4 +595,140 @@ test "a rematch and a new heap keep the class" {
   }
 
   expect class_on(game.press(key)) == :ladle and is_same_race(game.app.race, Race.new(heap, :ladle))
+}
+
+// A new start on heap 3, on the smallest screen.
+fn on_heap_3() -> Game {
+  var game = Game { app: App.new(3), session: ui.Session.new((min_columns, min_rows)) }
+  _ = game.screen()
+  game
+}
+
+// Plays the next tick, with the turn that the line has for it. This mostly skips the drawing.
+fn Game.follow(edit self, line: Line) {
+  if line.turn(@app.race) is some(steer) {
+    _ = @press(match steer {
+      :left => left
+      :right => right
+      :straighten => down
+    })
+  }
+
+  @app.tick()
+}
+
+// Skis the rest of the race, and returns the final results.
+fn Game.ski(edit self, line: Line) -> Text {
+  while not @app.is_race_over() {
+    if @app.screen is not :racing { _ = @press(" ") }
+    @follow(line)
+  }
+
+  @screen()
+}
+
+// The rows of the results, each as a name and a total.
+fn totals_on(screen: Str) -> Text {
+  rows = hill_lines(screen).filter_map(line => {
+    words = (try line.split_text("│").get(1)).words().list()
+    if words.size > 5 and words[0] is "1" | "2" | "3" | "4" {
+      "{words[1]} {words[words.size - 1]}"
+    } else {
+      none
+    }
+  })
+
+  rows.join(", ")
+}
+
+const usual_totals = "Clove 61.97, Mote 72.85, Pip 77.16, You 98.18"
+
+test "the first race sets a record, which the next game shows for that heap and class" {
+  var game = on_heap_3()
+  expect game.screen().contains("No record yet")
+  results = game.ski(:no_steering)
+  expect totals_on(results) == usual_totals and results.contains("First record")
+  expect results.count("╯") == 1 and game.press(up + " ") == results
+
+  game = on_heap_3()
+  expect game.screen().contains("Record 98.18") and game.press(right).contains("No record yet")
+
+  var on_heap_1 = Game.new()
+  expect on_heap_1.screen().contains("No record yet")
+}
+
+test "the results say whether the record was beaten, and only then does the book change" {
+  var game = on_heap_3()
+  _ = game.ski(:no_steering)
+  expect game.press("r").contains("Record 98.18")
+  results = game.ski(:left_dodge)
+  expect totals_on(results).ends_with("You 98.05") and results.contains("New record by 0.13")
+
+  saved = io.read(shelved().path)
+  for (line, total) in [
+    (Line.no_steering, "98.18"),
+    (:right_dodge, "99.97"),
+    (:left_dodge, "98.05"),
+  ] {
+    expect game.press("r").contains("Record 98.05")
+    again = game.ski(line)
+    expect totals_on(again).ends_with("You {total}") and again.contains("Record stands at 98.05")
+    expect io.read(shelved().path) == saved
+  }
+}
+
+test "a race has to beat what another game has saved meanwhile, and keeps that game's record" {
+  (key, verdict, count) = each(("", "Record stands at 98.05", 1), (right, "First record", 2))
+  var first = on_heap_3(), second = on_heap_3()
+  _ = first.press(" ")
+  _ = second.press("{key} ")
+  expect first.ski(:left_dodge).contains("First record")
+  expect second.ski(:no_steering).contains(verdict)
+
+  expect book_file.read(shelved())?.records.size == count
+  expect first.press("r").contains("Record 98.05")
+}
+
+test "quitting after the last finish, but before the results, leaves no record" {
+  var game = on_heap_3()
+  while game.app.race.heat < 3 or not game.app.race.player().run.is_finished() {
+    if game.app.screen is not :racing { _ = game.press(" ") }
+    game.app.tick()
+  }
+
+  expect game.press("q").contains("Finished") and game.session.has_quit()
+  expect not io.exists("games")
+}
+
+test "a race with pauses and a Ctrl-Z in it counts like any other" {
+  run_as_written()
+  var game = on_heap_3()
+  game.play(away: 3s, keys: [(10ms, " "), (4s, " "), (1s, " "), (1s, ctrl_z), (5s, "")])
+  expect Log.lines == ["suspended"] and game.app.screen == :paused
+  results = game.ski(:no_steering)
+  expect totals_on(results) == usual_totals and results.contains("First record")
+}
+
+test "with a damaged book the race goes on without records, and the file is unchanged" {
+  for class in Class.all {
+    _ = book_file.save(shelved(), skied(:no_steering, class: class))
+  }
+
+  whole = io.read(shelved().path)
+  damaged = copy each("porridge".bytes, whole[..whole.size / 2])
+  io.save(shelved().path, damaged)
+
+  var game = on_heap_3()
+  expect game.screen().contains("Can't read the record book")
+  results = game.ski(:no_steering)
+  expect totals_on(results) == usual_totals and results.contains("Can't read the record book")
+  expect io.read(shelved().path) == damaged
+}
+
+test "if the book's folder can't be written, the results say so and the game goes on" {
+  io.make_folders("games")
+  file_details.chmod("games", 0o555)
+  var game = on_heap_3()
+  expect game.ski(:no_steering).contains("Record not saved")
+  expect game.press("r").contains("No record yet") and game.app.screen == :title
 }
