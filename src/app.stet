@@ -1,8 +1,9 @@
 // The state of the interface, and what the player can do to it.
-import ./book { Book }
+import ./book { Book, Record }
 import ./book_file { Receipt }
 import ./picture
 import ./race { Class, Race }
+import ./run { Gap }
 import ./skier { Steer }
 import ./slope { Row }
 
@@ -19,6 +20,8 @@ pub type App {
   pub readonly book: Frozen<Book>? = Frozen.of(Book.new()),
   // Other games may set records too, so the view reads the book again whenever this is true.
   pub readonly wants_book: Bool = true,
+  // The record that stood when heat 1 started.
+  to_beat: Record? = none,
   // What came of saving the race, once it's over.
   pub readonly receipt: Receipt? = none,
 }
@@ -69,7 +72,11 @@ pub fn App.start_or_pause(edit self) {
   if @inspected.take() is not none { return }
 
   match @screen {
-    :title | :paused => @screen = :racing
+    :title => {
+      @screen = :racing
+      @wants_book = true
+    }
+    :paused => @screen = :racing
     :racing => @screen = :paused
     :results => if not @race.is_over() {
       @race.start_next_heat()
@@ -108,8 +115,16 @@ pub fn App.see_book(edit self, take book: Book?) {
   // **Nothing in the book changes the race.**
   claim identical(@race, old @race)
 
+  // Once heat 1 has started, the book isn't wanted again until the race is over.
+  if not @race.is_over() { @to_beat = book?.records.get(@race.contest) }
   @book = if book is some(found) { Frozen.of(found) } else { none }
   @wants_book = false
+}
+
+// How far the player's latest split is behind the record's, which is negative if they're ahead.
+pub fn App.gap(self) -> Gap? {
+  splits = @race.player().splits
+  (try splits.last()) - (try @to_beat?.splits.get(splits.size - 1))
 }
 
 pub fn App.keep_receipt(edit self, receipt: Receipt) { @receipt = receipt }

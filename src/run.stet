@@ -7,6 +7,9 @@ import ./slope { Column, length }
 // Race times are in hundredths of a second, and are counted in ticks and not by the wall clock.
 pub type Hundredths = Size
 
+// One time less another.
+pub type Gap = Int where -(1 << 56) <= it <= 1 << 56
+
 pub const tick_time = 5
 pub const miss_penalty = 200
 

@@ -3,7 +3,7 @@ import extra/tui { Frame, Style }
 import ./gates { Gate, Verdict }
 import ./picture { color_of, green, red }
 import ./race { Race, heat_count }
-import ./run { Hundredths, Run, Score }
+import ./run { Gap, Hundredths, Run, Score }
 
 pub const columns = 20
 
@@ -49,7 +49,17 @@ fn draw_pair(edit frame: Frame, line: Int, label: Str, value: Str, style: Style)
   frame.put(columns - value.char_count(), line, value, style)
 }
 
-pub fn draw(race: Race, rows: Size) -> Frame {
+// How a split compares with the record's. It's ahead if the gap is negative.
+fn gap_text(gap: Gap) -> (Text, Style) {
+  if gap < 0 {
+    return ("-{seconds(-gap)}", Style { color: green, bold: true })
+  }
+
+  if gap > 0 { return ("+{seconds(gap)}", Style { color: red, bold: true }) }
+  (seconds(0), Style {})
+}
+
+pub fn draw(race: Race, rows: Size, gap: Gap? = none) -> Frame {
   var frame = Frame.new((columns, rows))
   frame.put(0, 0, "SUGAR BOWL SLALOM", bold)
   frame.put(0, 1, "Heap {race.contest.heap}", faint)
@@ -64,6 +74,11 @@ pub fn draw(race: Race, rows: Size) -> Frame {
   }
 
   draw_progress(edit frame, 5, run)
+  if gap is some(difference) {
+    (text, style) = gap_text(difference)
+    frame.put(0, 7, "Split", Style {})
+    frame.put(6, 7, text, style)
+  }
 
   frame.put(0, 8, "This heat", faint)
   for i, entrant in race.entrants {
@@ -117,4 +132,10 @@ test "it gives each skier their own time, and each gate the player's verdict" {
       none => if gate.is_buried { '_' } else { '·' }
     }
   }
+}
+
+test "a split is green if it's ahead, red if it's behind, and otherwise plain" {
+  (gap, text, color) = each((-205, "-2.05", green), (1, "+0.01", red), (0, "Split 0.00", :usual))
+  parts = draw(Race.new(1), 19, gap).runs()[7]
+  expect parts.any(part => part.text.trim() == text and part.style.color == color)
 }

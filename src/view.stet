@@ -113,6 +113,10 @@ fn draw(edit frame: Frame, app: App) {
   var hill = picture.draw(app.race, app.focus(), frame.rows - 1)
   if card(app) is some(shown) { shown.draw(edit hill) }
   frame.put_frame(left, 0, hill)
-  frame.put_frame(left + picture.columns + 1, 0, scoreboard.draw(app.race, frame.rows - 1))
+  frame.put_frame(
+    left + picture.columns + 1,
+    0,
+    scoreboard.draw(app.race, frame.rows - 1, app.gap()),
+  )
   frame.put(left + 1, frame.rows - 1, key_help(app), Style { bold: app.screen is not :racing })
 }

@@ -732,3 +732,74 @@ test "if the book's folder can't be written, the results say so and the game goe
   expect game.ski(:no_steering).contains("Record not saved")
   expect game.press("r").contains("No record yet") and game.app.screen == :title
 }
+
+fn split_on(screen: Str) -> Text? {
+  (_, some(rest)) = screen.cut_text("Split ") else return none
+  copy try rest.words().first()
+}
+
+// Skis the rest of the race, and returns what the panel showed at each split of each heat.
+fn Game.splits_shown(edit self, line: Line) -> List<List<Text?>> {
+  var heats = List.filled(3, List<Text?>()), shown: Text? = none
+  while not @app.is_race_over() {
+    if @app.screen is not :racing { expect split_on(@press(" ")) == shown }
+    splits = @app.race.player().splits.size
+    @follow(line)
+    if @app.race.player().splits.size > splits {
+      shown = split_on(@screen())
+      heats[@app.race.heat - 1].push(shown)
+    } else if @app.race.ticks % 20 == 0 or @app.screen is :results {
+      expect split_on(@screen()) == shown
+    }
+  }
+
+  expect heats.all(heat => heat.size == @app.race.hill.gates.size + 1)
+  heats
+}
+
+fn all_show(heats: [List<Text?>], text: Str?) -> Bool {
+  heats.all(heat => heat.all(shown => shown == text))
+}
+
+test "each split is compared with the record's, and stays up until the next" {
+  set_time_limit(120s)
+  var game = on_heap_3()
+  expect all_show(game.splits_shown(:no_steering), none)
+
+  expect split_on(game.press("r")) is none
+  var heats = game.splits_shown(:left_dodge)
+  expect all_show(heats[..2], "0.00")
+  expect heats[2][..4].filter_map(shown => shown) == ["-2.05", "-0.05", "0.00", "+2.05"]
+  expect heats[2].last() == some("-0.13") and split_on(game.screen()) == "-0.13"
+
+  _ = game.press("r")
+  heats = game.splits_shown(:no_steering)
+  expect heats[2][0] == "+2.05" and heats[2].last() == some("+0.13")
+
+  _ = game.press("r")
+  expect game.splits_shown(:right_dodge)[2].last() == some("+1.92")
+
+  _ = game.press("r")
+  expect all_show(game.splits_shown(:left_dodge), "0.00")
+}
+
+test "the splits are compared with the record that stood when heat 1 started" {
+  set_time_limit(120s)
+  var early = on_heap_3(), late = on_heap_3()
+  _ = early.press(" ")
+  _ = book_file.save(shelved(), skied(:no_steering))
+  _ = late.press(" ")
+  _ = book_file.save(shelved(), skied(:left_dodge))
+
+  // Each is in the countdown, so these pause it.
+  _ = (early.press(" "), late.press(" "))
+  expect all_show(early.splits_shown(:no_steering), none)
+  expect all_show(late.splits_shown(:no_steering), "0.00")
+  expect late.screen().contains("Record stands at 98.05")
+}
+
+test "another class's record gives no splits" {
+  _ = book_file.save(shelved(), skied(:no_steering, class: :ladle))
+  var game = on_heap_3()
+  expect all_show(game.splits_shown(:no_steering), none)
+}
