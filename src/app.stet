@@ -2,13 +2,13 @@
 import ./book { Book, Record }
 import ./book_file { Receipt }
 import ./picture
-import ./race { Class, Race }
+import ./race { Class, Contest, Race }
 import ./run { Gap }
 import ./skier { Steer }
 import ./slope { Row }
 
 // The race only moves while the screen is `racing`.
-pub type Screen = title | racing | paused | results
+pub type Screen = title | racing | paused | results | list
 
 pub type App {
   pub readonly race: Race,
@@ -24,17 +24,20 @@ pub type App {
   to_beat: Record? = none,
   // What came of saving the race, once it's over.
   pub readonly receipt: Receipt? = none,
+  // The position in the list of records that the player has moved to.
+  pub readonly chosen: Size = 0,
 }
   // Until there's a new race, the hill changes only while a heat is being skied.
-  claim every method except [play_again, choose_class, steer, tick] {
+  claim every method except [play_again, choose_class, open_chosen, steer, tick] {
     identical(@race.hill, old @race.hill)
   }
-  claim every method except [play_again, choose_class] {
+  claim every method except [play_again, choose_class, open_chosen] {
     old @screen is :racing or identical(@race.hill, old @race.hill)
   }
 
   // **A race that has started is never replaced before it's over,** and keeps its class.
-  claim if @screen is :title { @race.heat == 1 and @race.ticks == 0 }
+  claim if @screen is :title { is_unstarted(@race) }
+  claim if @screen is :list { is_unstarted(@race) or @race.is_over() }
   claim every method {
     if (old self).is_mid_race() {
       @screen is :racing | :paused | :results and @race.contest == old @race.contest
@@ -45,6 +48,8 @@ pub type App {
   claim if @screen is :results { @race.is_heat_over() }
 
 pub fn App.new(heap: u32, class: Class = :tablespoon) -> App { App { race: Race.new(heap, class) } }
+
+spec fn is_unstarted(race: Race) -> Bool { race.heat == 1 and race.ticks == 0 }
 
 spec fn App.is_mid_race(self) -> Bool {
   @screen is :racing | :paused or @screen is :results and not @race.is_over()
@@ -82,6 +87,7 @@ pub fn App.start_or_pause(edit self) {
       @race.start_next_heat()
       @screen = :racing
     }
+    :list => {}
   }
 }
 
@@ -139,4 +145,34 @@ pub fn App.play_again(edit self, is_new_heap: Bool) {
     heap = @race.contest.heap
     self = App.new(if is_new_heap { heap +% 1 } else { heap }, @race.contest.class)
   }
+}
+
+// Opens the list of records from the title card or the final results, or goes back to that card.
+pub fn App.toggle_list(edit self) {
+  claim if (old self).is_mid_race() { identical(self, old self) }
+
+  if @screen is :list {
+    @screen = if @race.is_over() { :results } else { :title }
+    @wants_book = true
+  } else if (@screen is :title or @is_race_over()) and @inspected is none {
+    (@screen, @chosen, @wants_book) = (:list, 0, true)
+  }
+}
+
+fn App.listed_at(self, position: Int) -> Contest? {
+  book = try @book
+  if @screen is :list and 0 <= position < book.records.size { book.recent(position) } else { none }
+}
+
+// Moves up or down the list, stopping at the ends.
+pub fn App.choose_record(edit self, is_down: Bool) {
+  position = @chosen + if is_down { 1 } else { -1 }
+  if @listed_at(position) is not none { @chosen = position }
+}
+
+// Brings up the title card for the chosen record's heap and class.
+pub fn App.open_chosen(edit self) {
+  claim old @screen is :list or identical(self, old self)
+
+  if @listed_at(@chosen) is some(contest) { self = App.new(contest.heap, contest.class) }
 }

@@ -1,4 +1,4 @@
-// The cards that lie over the hill when nobody is skiing: the rules and the results.
+// The cards that lie over the hill when nobody is skiing: the rules, the results and the records.
 import extra/tui { Frame, Style }
 import ./book { Book }
 import ./book_file { Receipt }
@@ -8,6 +8,10 @@ import ./run { miss_penalty }
 import ./scoreboard { score_text, seconds }
 
 pub data Card { title: Text, lines: List<Text> }
+
+// A card starts below the row where the skiers wait. Its border and its title take some rows too.
+const highest_row = 5
+const framing_rows = 4
 
 const unreadable = "Can't read the record book"
 
@@ -93,12 +97,44 @@ pub fn results(race: Race, receipt: Receipt? = none) -> Card {
   Card { title: headline(race), lines }
 }
 
+table ordinal(place: Size) -> Str {
+  1    => "st"
+  2    => "nd"
+  3    => "rd"
+  else => "th"
+}
+
+fn list_row(mark: Str, heap: Str, class: Str, total: Str, place: Str) -> Text {
+  "{mark} {heap.pad_start(10)}  {class.pad_end(10)} {total.pad_start(7)}  {place.pad_start(5)}"
+}
+
+// As many records as fit in a picture of that many rows, with the chosen one near the middle.
+pub fn list(book: Frozen<Book>?, chosen: Size, rows: Size) -> Card {
+  title = "RECORDS"
+  some(found) = book else return Card { title, lines: [unreadable] }
+  count = found.records.size
+  if count == 0 { return Card { title, lines: ["No records yet"] } }
+
+  var lines: List<Text> = [list_row(" ", "Heap", "Class", "Total", "Place")]
+  shown = min(count, rows - highest_row - framing_rows - lines.size)
+  first = max(min(chosen - shown / 2, count - shown), 0)
+  for position in first..first + shown {
+    contest = found.recent(position)
+    record = found.records.get(contest) else panic("a listed record is in the book")
+    mark = if position == chosen { ">" } else { " " }
+    place = "{record.place}{ordinal(record.place)}"
+    lines.push(list_row(mark, "{contest.heap}", contest.class.title, seconds(record.total), place))
+  }
+
+  Card { title: "{title}  {(chosen + 1).with_commas()} of {count.with_commas()}", lines }
+}
+
 // Draws the card in the middle of the frame, but below the start, where the skiers wait.
 pub fn Card.draw(self, edit frame: Frame) {
   paper = Style { color: :rgb(255, 245, 225), background: :rgb(70, 45, 35) }
   inside = @lines.map(line => line.char_count()).max() else panic("a card has some text")
   left = (picture.columns - inside - 4) / 2
-  top = max((frame.rows - @lines.size - 4) / 2, 5)
+  top = max((frame.rows - @lines.size - framing_rows) / 2, highest_row)
 
   frame.put(left, top, "╭{"─".repeat(inside + 2)}╮", paper)
   for row in 1..@lines.size + 3 {

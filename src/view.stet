@@ -23,7 +23,7 @@ const scroll_rows = 4
 
 pub fn show(edit app: App, file: BookFile?) {
   // All three heats use one slope, so nothing else may start afresh.
-  claim never uses App.new except [App.play_again, App.choose_class]
+  claim never uses App.new except [App.play_again, App.choose_class, App.open_chosen]
 
   keep_book(edit app, file)
 
@@ -73,36 +73,48 @@ fn handle_keys(edit app: App, picture_rows: Size) {
     if app.screen is :racing { app.steer(:right) } else { app.choose_class(is_harder: true) }
   }
 
-  if ui.is_pressed(:up) or is_pressed('w') { app.scroll(-scroll_rows, picture_rows) }
-  if ui.is_pressed(:down) or is_pressed('s') {
-    if app.screen is :racing {
-      app.steer(:straighten)
+  if ui.is_pressed(:up) or is_pressed('w') {
+    if app.screen is :list {
+      app.choose_record(is_down: false)
     } else {
-      app.scroll(scroll_rows, picture_rows)
+      app.scroll(-scroll_rows, picture_rows)
+    }
+  }
+
+  if ui.is_pressed(:down) or is_pressed('s') {
+    match app.screen {
+      :racing => app.steer(:straighten)
+      :list => app.choose_record(is_down: true)
+      :title | :paused | :results => app.scroll(scroll_rows, picture_rows)
     }
   }
 
   if is_pressed('r') { app.play_again(is_new_heap: false) }
   if is_pressed('n') { app.play_again(is_new_heap: true) }
+  if is_pressed('b') { app.toggle_list() }
+  if ui.is_pressed(:enter) { app.open_chosen() }
 }
 
 fn key_help(app: App) -> Str {
   if app.inspected is not none { return "↑ ↓ look over the slope   Space back   q quit" }
   match app.screen {
-    :title => "Space start   ← → class   ↑ ↓ look over the slope   q quit"
+    :title => "Space start   ← → class   b records   ↑ ↓ look over the slope   q quit"
     :racing => "← → turn   ↓ point straight down   Space pause   q quit"
     :paused => "PAUSED   Space carry on   q quit"
-    :results if app.is_race_over() => "r rematch   n new heap   ↑ ↓ look over the slope   q quit"
+    :results if app.is_race_over() =>
+      "r rematch   n new heap   b records   ↑ ↓ look over the slope   q quit"
     :results => "Space next heat   ↑ ↓ look over the slope   q quit"
+    :list => "↑ ↓ choose   Enter race it   b back   q quit"
   }
 }
 
-fn card(app: App) -> Card? {
+fn card(app: App, picture_rows: Size) -> Card? {
   if app.inspected is not none { return none }
   match app.screen {
     :title => cards.welcome(app.race.contest, app.book)
     :racing | :paused => none  // A card would hide the next gate until the race went on.
     :results => cards.results(app.race, app.receipt)
+    :list => cards.list(app.book, app.chosen, picture_rows)
   }
 }
 
@@ -111,7 +123,7 @@ fn draw(edit frame: Frame, app: App) {
 
   left = (frame.columns - min_columns) / 2
   var hill = picture.draw(app.race, app.focus(), frame.rows - 1)
-  if card(app) is some(shown) { shown.draw(edit hill) }
+  if card(app, hill.rows) is some(shown) { shown.draw(edit hill) }
   frame.put_frame(left, 0, hill)
   frame.put_frame(
     left + picture.columns + 1,

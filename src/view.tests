@@ -1,5 +1,6 @@
 // A Session runs the view with no terminal.
 import colors
+import crc
 import file_details
 import io
 import screen_io { ScreenIo }
@@ -442,12 +443,16 @@ type Stage =
   | results
   | looking_after
   | final_results
+  | list
 
 fn Game.at(stage: Stage) -> Game {
   var game = Game.new()
-  _ = game.press(if stage is :title { "" } else if stage is :looking_before { down } else { " " })
+  _ = game.press(
+    if stage is :title | :list { "" } else if stage is :looking_before { down } else { " " }
+  )
   match stage {
     :title | :looking_before | :countdown => {}
+    :list => _ = game.press("b")
     :skiing | :paused => for _ in 0..70 { game.app.tick() }
     :finished_early => while not game.app.race.player().run.is_finished() { game.app.tick() }
     :results | :looking_after | :final_results => _ = game.finish_heat()
@@ -631,7 +636,7 @@ fn Game.ski(edit self, line: Line) -> Text {
 fn totals_on(screen: Str) -> Text {
   rows = hill_lines(screen).filter_map(line => {
     words = (try line.split_text("│").get(1)).words().list()
-    if words.size > 5 and words[0] is "1" | "2" | "3" | "4" {
+    if words.size > 2 and words[1] is "Pip" | "Clove" | "Mote" | "You" {
       "{words[1]} {words[words.size - 1]}"
     } else {
       none
@@ -720,6 +725,8 @@ test "with a damaged book the race goes on without records, and the file is unch
 
   var game = on_heap_3()
   expect game.screen().contains("Can't read the record book")
+  expect game.press("b\r").contains("Can't read the record book") and game.app.screen == :list
+  _ = game.press("b")
   results = game.ski(:no_steering)
   expect totals_on(results) == usual_totals and results.contains("Can't read the record book")
   expect io.read(shelved().path) == damaged
@@ -802,4 +809,137 @@ test "another class's record gives no splits" {
   _ = book_file.save(shelved(), skied(:no_steering, class: :ladle))
   var game = on_heap_3()
   expect all_show(game.splits_shown(:no_steering), none)
+}
+
+// The rows of the list of records, with one space between their words.
+fn listed_on(screen: Str) -> List<Text> {
+  hill_lines(screen).filter_map(line => {
+    row = (try line.split_text("│").get(1)).words().list().join(" ")
+    if Class.all.any(class => row.contains(class.title)) { row } else { none }
+  })
+}
+
+test "the list has the latest record first, and Enter brings up its title card" {
+  set_time_limit(120s)
+  _ = book_file.save(shelved(), skied(:left_dodge))
+  var game = on_heap_3()
+  _ = game.press(left + left)
+  var results = game.ski(:no_steering)
+  expect totals_on(results) == "Pip 77.51, Clove 84.56, Mote 91.42, You 103.89"
+  expect results.contains("3 gates buried, 92 grains") and results.contains("First record")
+
+  _ = game.press("r" + right.repeat(3))
+  results = game.ski(:no_steering)
+  expect totals_on(results) == "Clove 62.47, Pip 64.42, Mote 65.45, You 100.03"
+  expect results.contains("4 gates buried, 1,234 grains") and results.contains("First record")
+
+  listed = game.press("b")
+  expect listed_on(listed)
+    == ["> 3 Ladle 100.03 4th", "3 Teaspoon 103.89 4th", "3 Tablespoon 98.05 4th"]
+  expect game.press(" rn{left}{right}{up}") == listed
+  expect game.press("{down}b") == results and game.press("B") == listed
+  expect listed_on(game.press("ssssw"))[1].starts_with(">") and game.press("W") == listed
+
+  title = game.press("{down}{down}\r")
+  expect title.contains("Heap 3") and class_on(title) == :tablespoon
+  expect title.contains("Record 98.05") and game.app.screen == :title
+  _ = game.press(right + left)
+  expect totals_on(game.ski(:no_steering)) == usual_totals
+}
+
+test "an empty list says so, and shows another game's record when it's next opened" {
+  var game = on_heap_3()
+  title = game.screen()
+  expect game.press("b{down}{up}\r").contains("No records yet") and game.press("b") == title
+
+  _ = book_file.save(shelved(), skied(:no_steering, heap: 5))
+  expect listed_on(game.press("b")).size == 1
+  expect game.press("\r").contains("Heap 5") and is_same_race(game.app.race, Race.new(5))
+}
+
+test "b works only on the title card, the final results and the list, and Enter only on the list" {
+  _ = book_file.save(shelved(), skied(:no_steering))
+  stage = each(Stage.all)
+  var game = Game.at(stage)
+  before = game.screen()
+  if stage is not :list { expect game.press("\r") == before }
+  expect (game.press("b") == before) == (stage is not :title | :final_results | :list)
+  expect game.press("b") == before
+}
+
+test "b does nothing on the results of heat 2" {
+  var game = Game.at(:results)
+  _ = game.press(" ")
+  results = game.finish_heat()
+  expect results.contains("After heat 2") and game.press("b") == results
+}
+
+test "looking at the list after a race leaves its last split up" {
+  _ = book_file.save(shelved(), skied(:no_steering))
+  var game = on_heap_3()
+  results = game.ski(:left_dodge)
+  expect split_on(game.press("b")) == "-0.13" and game.press("b") == results
+}
+
+// Saves a book that has a record in Ladle for each of these heaps, set in this order.
+fn shelve_records(heaps: [Int]) {
+  entries = heaps.map(heap => {
+    `[{"heap":` + "{heap}" + `,"class":"ladle"},{"total":6000,"place":1,"splits":[]}]`
+  })
+
+  body = `{"records":[` + entries.join(",") + "]}"
+  io.make_folders(shelved().folder)
+  io.save(shelved().path, "{body}\n{Int(crc.crc32(0, body)).hex(8)}\n")
+}
+
+test "a list of 1,000 records scrolls, and each can be chosen" {
+  set_time_limit(120s)
+  last = 4_294_967_295
+  shelve_records(List.filled_by(1000, i => last - 999 + i))
+  var game = on_heap_3(), screen = game.press("b")
+  for position in 0..1000 {
+    rows = listed_on(screen)
+    expect rows.size == 9 and screen.count("╯") == 2  // The card and the bowl have one each.
+    expect rows.filter(row => row.starts_with(">")) == ["> {last - position} Ladle 60.00 1st"]
+    if position % 111 == 0 {
+      var twin = copy game.app
+      twin.open_chosen()
+      expect twin.race.contest.heap == last - position
+    }
+
+    screen = game.press(down)
+  }
+
+  expect screen.contains("1,000 of 1,000") and game.press("\r").contains("Heap {last - 999}")
+}
+
+table Key | sent: Str {
+  left    | "a"
+  right   | "d"
+  up      | "w"
+  down    | "s"
+  list    | "b"
+  enter   | "\r"
+  rematch | "r"
+  new     | "n"
+}
+
+test "no key before the start, and nothing in the book, changes the race" (
+  keys: [Key; 16],
+  has_records: Bool,
+) {
+  set_time_limit(120s)
+  if has_records { shelve_records([3, 4]) }
+  var game = on_heap_3()
+  for key in keys { _ = game.press(key.sent) }
+  if game.app.screen is :list { _ = game.press("b") }
+  while game.app.screen is not :racing { _ = game.press(" ") }
+
+  var plain = Race.new(game.app.race.contest.heap, game.app.race.contest.class)
+  for _ in 0..150 {
+    game.app.tick()
+    plain.tick()
+  }
+
+  expect is_same_race(game.app.race, plain)
 }
