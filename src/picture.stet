@@ -32,7 +32,15 @@ pub table color_of(racer: Racer) -> Color {
   :you   => red
   :pip   => :rgb(0, 135, 135)
   :clove => :rgb(135, 60, 200)
-  :mote  => :rgb(140, 70, 0)
+  :mote  => :rgb(165, 95, 0)  // In 16 colors this is yellow. A darker brown would be red, like :you.
+}
+
+// White is hard to read on the cyan and the yellow that Pip and Mote have in 16 colors.
+fn badge(racer: Racer) -> Style {
+  match racer {
+    :you | :clove => Style { color: white, background: color_of(racer), bold: true }
+    :pip | :mote => Style { color: :rgb(0, 0, 0), background: color_of(racer) }
+  }
 }
 
 // What's drawn to the left and the right of a skier.
@@ -195,16 +203,12 @@ fn draw_gate(edit frame: Frame, hill: Hill, top: PictureRow, gate: Gate, verdict
   }
 }
 
-fn draw_skier(edit frame: Frame, hill: Hill, top: PictureRow, entrant: Entrant) {
+fn draw_skier(edit frame: Frame, top: PictureRow, entrant: Entrant) {
   skier = entrant.run.skier
   (x, row) = (skier.x * 2 / cell_units, skier.cell().row)
   (left, right) = skis(skier.heading)
-  color = color_of(entrant.racer)
-  if entrant.racer is :you {
-    frame.put(x, row - top, "{left}@{right}", Style { color: white, background: color, bold: true })
-  } else {
-    write_on(edit frame, hill, top, x - 1, row, "{left}{entrant.racer.title[..1]}{right}", color)
-  }
+  body = if entrant.racer is :you { "@" } else { entrant.racer.title[..1] }
+  frame.put(x, row - top, "{left}{body}{right}", badge(entrant.racer))
 }
 
 // The countdown is under the player, since that's where they're looking.
@@ -226,8 +230,8 @@ pub fn draw(race: Race, focus: Row, rows: Size) -> Frame {
   }
 
   // The player is drawn again last, so that no rival hides them.
-  for entrant in race.entrants { draw_skier(edit frame, race.hill, top, entrant) }
-  draw_skier(edit frame, race.hill, top, player)
+  for entrant in race.entrants { draw_skier(edit frame, top, entrant) }
+  draw_skier(edit frame, top, player)
   draw_countdown(edit frame, race.hill, top, player.run)
   frame
 }

@@ -515,15 +515,20 @@ test "a trip to the shell costs nothing, whenever it starts and however long it 
   check_trip(game, Duration.from_ms(before), Duration.from_ms(away))
 }
 
-// The text that a terminal with those colors would show in the color of its background.
-fn invisible_text(app: App, palette: colors.ColorSupport) -> List<Text> {
+// The text that a terminal with those colors would show, with its styles.
+fn styled_text(app: App, palette: colors.ColorSupport) -> List<tui.Run> {
   // The whole hill fits in this many rows.
   var frame = Frame.new((80, 156)), terminal = tui.Pane.new(80, 156, 0)
   var display = tui.Display.new(tui.Modes { palette })
   draw(edit frame, app)
   _ = terminal.push(display.draw(frame).bytes)
 
-  runs = terminal.frame(0).runs().flat_map(line => line.filter(part => not part.text.is_blank()))
+  terminal.frame(0).runs().flat_map(line => line.filter(part => not part.text.is_blank()))
+}
+
+// The text that a terminal with those colors would show in the color of its background.
+fn invisible_text(app: App, palette: colors.ColorSupport) -> List<Text> {
+  runs = styled_text(app, palette)
   expect runs.any(part => part.text.contains("@") and part.style.background is not :usual)
   runs.filter(part => is_invisible(part.style)).map(part => part.text)
 }
@@ -548,6 +553,23 @@ fn is_invisible(style: Style) -> Bool {
 
 test "the blue gates can be seen on blue sugar in 16 colors" {
   expect invisible_text(App.new(3), :ansi16) == []
+}
+
+test "each skier has a solid badge, in a color that's clearly their own even in 16 colors" {
+  (skier, racer, basic) = each(
+    ("|@|", race.Racer.you, tui.Color.numbered(9)),
+    ("|P|", race.Racer.pip, tui.Color.cyan),
+    ("|C|", race.Racer.clove, tui.Color.magenta),
+    ("|M|", race.Racer.mote, tui.Color.yellow),
+  )
+  app = App.new(3)
+  for (palette, color) in [
+    (colors.ColorSupport.ansi16, basic),
+    (colors.ColorSupport.true_color, picture.color_of(racer)),
+  ] {
+    expect styled_text(app, palette)
+      .any(part => part.text == skier and part.style.background == color)
+  }
 }
 
 test "nothing is drawn in the color that's behind it" (seed: u32, ticks: Ticks) {
@@ -942,4 +964,16 @@ test "no key before the start, and nothing in the book, changes the race" (
   }
 
   expect is_same_race(game.app.race, plain)
+}
+
+test "the final results, the split and the list can be read in any colors" {
+  _ = book_file.save(shelved(), skied(:no_steering))
+  var game = on_heap_3()
+  _ = game.ski(each(:left_dodge, :right_dodge))
+  for keys in ["", "b", "\r"] {
+    _ = game.press(keys)
+    for palette in [colors.ColorSupport.ansi16, :ansi256, :true_color] {
+      expect invisible_text(game.app, palette) == []
+    }
+  }
 }
