@@ -55,6 +55,8 @@ spec fn App.is_mid_race(self) -> Bool {
   @screen is :racing | :paused or @screen is :results and not @race.is_over()
 }
 
+pub fn App.has_started(self) -> Bool { @screen is not :title | :list or @race.is_over() }
+
 pub fn App.is_title_card_up(self) -> Bool { @screen is :title and @inspected is none }
 
 // Moves one class down or up, on the title card. The rivals plan their lines as a race is made, so

@@ -26,6 +26,9 @@ pub fn welcome(contest: Contest, book: Frozen<Book>?) -> Card {
       "just ahead for a fast ride, or turn hard to get off.",
       "Three heats, one slope. The lowest combined time wins.",
       "",
+      "∴ loose sugar, which slows you    ‿ scoured sugar",
+      "· a pile that's about to topple",
+      "",
       "Class {class_picker(contest.class)}    {record_line(contest, book)}",
     ],
   }

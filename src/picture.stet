@@ -219,7 +219,7 @@ fn draw_countdown(edit frame: Frame, hill: Hill, top: PictureRow, run: Run) {
 }
 
 // Draws that many rows of the hill, with the row `focus` in view.
-pub fn draw(race: Race, focus: Row, rows: Size) -> Frame {
+pub fn draw(race: Race, focus: Row, rows: Size, has_started: Bool = true) -> Frame {
   var frame = Frame.new((columns, rows))
   top = top_row(focus, rows)
   for line in 0..rows { draw_row(edit frame, race.hill, top + line, line) }
@@ -232,6 +232,6 @@ pub fn draw(race: Race, focus: Row, rows: Size) -> Frame {
   // The player is drawn again last, so that no rival hides them.
   for entrant in race.entrants { draw_skier(edit frame, top, entrant) }
   draw_skier(edit frame, top, player)
-  draw_countdown(edit frame, race.hill, top, player.run)
+  if has_started { draw_countdown(edit frame, race.hill, top, player.run) }
   frame
 }

@@ -59,7 +59,7 @@ fn gap_text(gap: Gap) -> (Text, Style) {
   (seconds(0), Style {})
 }
 
-pub fn draw(race: Race, rows: Size, gap: Gap? = none) -> Frame {
+pub fn draw(race: Race, rows: Size, gap: Gap? = none, has_started: Bool = true) -> Frame {
   var frame = Frame.new((columns, rows))
   frame.put(0, 0, "SUGAR BOWL SLALOM", bold)
   frame.put(0, 1, "Heap {race.contest.heap}", faint)
@@ -73,7 +73,7 @@ pub fn draw(race: Race, rows: Size, gap: Gap? = none) -> Frame {
     frame.put(6 + i, 4, symbol, style)
   }
 
-  draw_progress(edit frame, 5, run)
+  if has_started { draw_progress(edit frame, 5, run) }
   if gap is some(difference) {
     (text, style) = gap_text(difference)
     frame.put(0, 7, "Split", Style {})

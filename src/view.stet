@@ -122,13 +122,13 @@ fn draw(edit frame: Frame, app: App) {
   if frame.columns < min_columns or frame.rows < min_rows { panic("the canvas fills the terminal") }
 
   left = (frame.columns - min_columns) / 2
-  var hill = picture.draw(app.race, app.focus(), frame.rows - 1)
+  var hill = picture.draw(app.race, app.focus(), frame.rows - 1, app.has_started())
   if card(app, hill.rows) is some(shown) { shown.draw(edit hill) }
   frame.put_frame(left, 0, hill)
   frame.put_frame(
     left + picture.columns + 1,
     0,
-    scoreboard.draw(app.race, frame.rows - 1, app.gap()),
+    scoreboard.draw(app.race, frame.rows - 1, app.gap(), app.has_started()),
   )
   frame.put(left + 1, frame.rows - 1, key_help(app), Style { bold: app.screen is not :racing })
 }

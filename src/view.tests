@@ -160,7 +160,7 @@ test "each look moves the picture four rows, or to its end" (
   }
 
   // With the bowl and the floor, the hill has 155 lines. The help takes one of the screen's.
-  whole = hill_lines(picture.draw(game.app.race, 0, 155).text())
+  whole = hill_lines(picture.draw(game.app.race, 0, 155, has_started: is_after_heat).text())
   visible = min(rows - 1, 155)
   var top = if is_after_heat { 155 - visible } else { 0 }
   for i, wants_up in ups {
@@ -190,6 +190,27 @@ test "the rules fit on the smallest screen" {
   expect cards.welcome(game.app.race.contest, game.app.book).lines
     .all(line => screen.contains(line))
   expect screen.count("╯") == 2
+}
+
+test "the title card explains the marks on the sugar" {
+  var game = Game.new((min_columns, min_rows))
+  screen = game.screen()
+  expect ["∴ loose", "‿ scoured", "· a pile"].all(entry => screen.contains(entry))
+}
+
+test "no countdown shows until Space is pressed" {
+  var game = Game.new()
+  screen = game.press(each("", up, "b"))
+  expect not screen.contains("Start in") and not hill_lines(screen)[4].contains("3")
+
+  while game.app.screen is not :racing {
+    _ = game.press(if game.app.screen is :list { "b" } else { " " })
+  }
+
+  for keys in ["", " "] {
+    counting = game.press(keys)
+    expect counting.contains("Start in 3") and hill_lines(counting)[4].contains("3")
+  }
 }
 
 test "the results give each heat, add them up with their penalties, and name the winner" {
