@@ -76,8 +76,6 @@ pub fn Book.recent(self, position: Size) -> Contest {
   @records.key_at(@records.size - 1 - position)
 }
 
-pub data Damaged {}
-
 // A saved book is a line of JSON, and then a line with its checksum. Without that, a damaged digit
 // could pass for a record that nobody skied.
 const checksum_size = 10
@@ -85,13 +83,16 @@ const checksum_size = 10
 fn checksum(body: [u8]) -> Text { "\n{Int(crc.crc32(0, body)).hex(8)}\n" }
 
 pub fn Book.encode(self) -> List<u8> {
+  claim decode(result) == self
+
   body = json.encode(self)
   concat([body, checksum(body)])
 }
 
-pub fn decode(saved: [u8]) -> Book fails Damaged {
-  if saved.size < checksum_size { fail Damaged {} }
+// Returns none if the book is damaged.
+pub fn decode(saved: [u8]) -> Book? {
+  if saved.size < checksum_size { return none }
   body = saved[..saved.size - checksum_size]
-  if saved[body.size..] != checksum(body).bytes { fail Damaged {} }
-  json.decode_saved<Book>(body) catch _ { fail Damaged {} }
+  if saved[body.size..] != checksum(body).bytes { return none }
+  json.decode_saved<Book>(body) catch _ { none }
 }

@@ -51,7 +51,7 @@ const saved_book = `{"records":[[{"heap":3,"class":"tablespoon"},`
   + "\ne4b26bd1\n"
 
 test "a saved book reads back, in the same order" {
-  book = decode(saved_book)
+  book = decode(saved_book) else panic("it's damaged")
   expect book.listed() == [Contest { heap: 4_294_967_295, class: :ladle }, usual]
   expect book.records[usual] == Record { total: 9818, place: 4, splits: [205, 9818] }
   expect book.encode() == saved_book.bytes
@@ -59,22 +59,22 @@ test "a saved book reads back, in the same order" {
 
 test "a book that's cut off anywhere, or has any bit changed, is damaged" {
   for at in 0..saved_book.size {
-    expect decode(saved_book.bytes[..at]) fails Damaged {}
+    expect decode(saved_book.bytes[..at]) is none
     for bit in 0..8 {
       var changed = copy saved_book.bytes
       changed[at] ^= u8(1) << bit
-      expect decode(changed) fails Damaged {}
+      expect decode(changed) is none
     }
   }
 }
 
 test "a book that has something unknown in it is refused, since saving would drop that" {
   body = each(`{"records":[],"ghosts":[]}`, "porridge")
-  expect decode(body + checksum(body)) fails Damaged {}
+  expect decode(body + checksum(body)) is none
 }
 
 test "a book that lists a heap and class twice is refused" {
   entry = `[{"heap":3,"class":"ladle"},{"total":1,"place":1,"splits":[]}]`
   body = `{"records":[` + "{entry},{entry}]}"
-  expect decode(body + checksum(body)) fails Damaged {}
+  expect decode(body + checksum(body)) is none
 }

@@ -2,7 +2,7 @@
 import cli
 import io
 import settings
-import ./book { Book, Damaged, Outcome }
+import ./book { Book, Outcome, keeps_records }
 import ./race { Race }
 
 pub data BookFile { path: Path, folder: Path }
@@ -29,7 +29,7 @@ pub fn read(file: BookFile?) -> Book? {
     return if e.reason is :missing | :not_folder { Book.new() } else { none }
   }
 
-  book.decode(saved) catch _ { none }
+  book.decode(saved)
 }
 
 pub type Receipt = entered(Outcome) | unreadable | not_saved
@@ -42,8 +42,12 @@ const longest_wait = 5s
 pub fn save(file: BookFile?, race: Race) -> Receipt {
   proved require race.is_over()
 
-  // A record only gets lower, so a race that doesn't beat it needs no folder that can be written.
+  // An update takes turns with other games', and replaces the file whole.
+  claim never uses files except [files.read, io.make_folders, io.update]
+
   some(BookFile { path, folder }) = file else return :unreadable
+
+  // A record only gets lower, so a race that doesn't beat it needs no folder that can be written.
   var seen = read(file) else return :unreadable
   var outcome = seen.enter(race)
   if outcome is :record_stands(_) { return :entered(outcome) }
@@ -59,11 +63,30 @@ pub fn save(file: BookFile?, race: Race) -> Receipt {
   :entered(outcome)
 }
 
+data Damaged {}
+
 // What a file that holds `saved`, or is missing, is to hold once the race has been entered.
 fn with_race(saved: [u8]?, race: Race, edit outcome: Outcome) -> List<u8> fails Damaged {
   proved require race.is_over()
 
-  var current = if saved is some(contents) { book.decode(contents) } else { Book.new() }
+  // **A damaged book is left untouched.**
+  claim fails == (saved is some(contents) and book.decode(contents) is none)
+
+  // **A record is never lost,** and the file then has one that's at least as good as this race.
+  claim if succeeds {
+    if book.decode(result) returns written {
+      written?.records.get(race.contest) is some(record) and record.total <= race.player().total()
+    }
+  }
+
+  claim if succeeds and saved is some(contents) and book.decode(contents) is some(before) {
+    if book.decode(result) returns written {
+      written is some(after) and keeps_records(before, after)
+    }
+  }
+
+  var current = Book.new()
+  if saved is some(contents) { current = book.decode(contents) else fail Damaged {} }
   outcome = current.enter(race)
   current.encode()
 }
