@@ -24,7 +24,12 @@ fn data_folder() -> Path? fails settings.Invalid {
 
 // Returns none if the book is damaged or unreadable.
 pub fn read(file: BookFile?) -> Book? {
-  saved = io.read((try file).path) catch e {
+  path = (try file).path
+  saved = {
+    // Reading a pipe or a device might never end.
+    if io.stat(path) is some(found) and found.kind is not :file { return none }
+    io.read(path)
+  } catch e {
     // No book can be below a name that isn't a folder, so that one is missing too.
     return if e.reason is :missing | :not_folder { Book.new() } else { none }
   }

@@ -1,3 +1,4 @@
+import file_details
 import system { FakeDisk, FakeEnv }
 import tasks
 import ./race { Class, Contest }
@@ -59,6 +60,14 @@ test "a book that can't be read is left untouched" {
 
   Fs.denied = []
   expect best(:tablespoon) == 9818
+}
+
+test "a folder, a pipe or a device isn't a book" {
+  io.make_folders(shelved().folder)
+  file_details.make_pipe(shelved().path, 0o600)
+  for path in [shelved().folder, shelved().path, "/dev/null"] {
+    expect read(BookFile { ..shelved(), path }) is none
+  }
 }
 
 test "with no home folder there's no book" {
