@@ -1,8 +1,7 @@
 # Notes
 
 ## Open questions about the spec
-- Is an empty file a damaged book? It's taken to be one, since it may be a book that was cut off, so `--book` needs a file that's missing or is a book.
-- Should `b`, ← and → work while the player looks over the slope? They don't, since the card isn't up then.
+- Should a race that the coach skied part of set a record? It doesn't. A coached heat "counts like any other" toward the race's results, but rule 9 says that a record is a whole race that I skied, and a coach's time would replace mine for good.
 
 ## Rules that must always hold
 1. **No grain is lost or made.** Every grain is on the slope, or has been counted off the table.
@@ -17,6 +16,8 @@
 10. **The same heap, class and steering give the same race,** whatever is in the book and whatever I pressed before the start.
 11. **A race that has started is never replaced before it's over,** and keeps its class.
 12. **A book that's damaged or unreadable is left untouched.**
+13. **The coach can do nothing that I couldn't do with the keys.**
+14. **The coach has no effect on a race in which I never press `c`.**
 
 ## Other rules
 - A pile has eight neighbors, and may stand 8 grains above each. One that topples sheds 2 grains to each neighbor that's more than 6 below it.
@@ -27,7 +28,12 @@
 - A skier who is on a toothpick has passed the gate. It's the skier's body that counts, and not a ski.
 - A gate is buried once the sugar in it has risen 3 grains on average, whether a slide or a turn put it there, and stays buried for the rest of the race. A buried gate counts for nobody.
 - Three computer rivals share each heat with the player. The class changes only the seconds between a rival's keys, and how many cells off the rival may aim. For Pip, Clove and Mote, those are 0.25 and 2.2, 0.30 and 2.0, and 0.35 and 1.8 in Teaspoon; 0.25 and 1.5, 0.15 and 1.1, and 0.30 and 1.9 in Tablespoon; and 0.10 and 0.7, 0.10 and 0.4, and 0.05 and 1.3 in Ladle.
+- `c` hands the skis to the coach, or takes them back pointing as they are. It works from a heat's countdown until the player's finish, and not in a pause. A steering key takes them back too and steers as usual, even in the countdown, where it turns nothing.
+- The coach steers as a rival does, with 0.10 seconds between keys, and aims 0 cells off. Its keys land between ticks, as the player's do. It stays through any pause, and leaves at the player's finish. The clock, gates, penalties, splits and results go on as usual.
+- The panel says "Coach steering" while the coach has the skis, even in a pause. The line of keys has "c coach" whenever it has the steering keys, so not in a pause.
+- A race is coached once the player's clock has run while the coach had the skis, in any heat. Its final results say "No record, since the coach steered", and the book isn't touched. Taking the skis back before the start doesn't make it coached.
 - The game opens on Tablespoon. Choosing a class stops at the ends, and `r` and `n` keep it.
+- `b`, ← and → do nothing while the player looks over the slope.
 - Every skier has a solid badge in their own color. No countdown shows before heat 1 starts. Everything fits 80 by 20, and can be read in 16 colors.
 - Skiers start 0.7 seconds apart, each with their own clock, and pass through one another. After the first heat, the leader starts last.
 - A heat ends when everyone is down and the last slide has stopped. Slides run faster once everyone is down.
@@ -35,10 +41,10 @@
 - The race pauses if the terminal becomes too small, or if it stalls and holds a tick up for 0.4 seconds.
 - Ctrl-Z gives the player their shell, with the terminal put back. A heat comes back paused just where it was, until Space is pressed, even in the countdown or the wait after the player's finish. Every other screen comes back as it was.
 - A heap's number is from 0 to 4,294,967,295. A rematch spills that heap afresh, and a new heap is the next number, or 0 after the last.
-- A record has the player's total, place and splits. It's saved as the final results come up, win or lose, if it beats what's in the book at that moment. An equal total leaves the old record, and a race that's quit sooner leaves nothing. Nothing else is saved.
+- A record has the player's total, place and splits. It's saved as the final results come up, win or lose, if the race wasn't coached and beats what's in the book at that moment. An equal total leaves the old record, and a race that's quit sooner leaves nothing. Nothing else is saved.
 - A split is the player's combined time with penalties, at each gate, buried or not, and at each finish. The panel compares the latest with the record that stood when heat 1 started, and keeps that up until the next split, even between heats.
 - The book is read each time a title card or the list comes up, and when heat 1 starts. A card or a list that's already up doesn't change when another game sets a record.
-- The list opens from the title card or the final results, with the most recently set record first. Choosing stops at the ends. Only ↑, ↓, Enter, `b` and quitting work there.
-- A missing book is empty, and is made with its folders at the first record. One that has been changed by hand counts as damaged. With no home folder and no `--book`, the book counts as unreadable.
+- The list opens from the title card or the final results, with the most recently set record first. The chosen row has a `>`, and is highlighted from border to border. Choosing stops at the ends. Only ↑, ↓, Enter, `b` and quitting work there.
+- A missing book is empty, and is made with its folders at the first record. One that has been changed by hand counts as damaged, and so does an empty file. With no home folder and no `--book`, the book counts as unreadable.
 - A race that started without a readable book is still saved, if the book can be read by its end.
 - A save waits up to 5 seconds for another game's. If it fails, the results say "Record not saved", and it isn't tried again.
