@@ -7,7 +7,8 @@ import ./race { Class, Contest, Race, Racer, heat_count }
 import ./run { miss_penalty }
 import ./scoreboard { score_text, seconds }
 
-pub data Card { title: Text, lines: List<Text> }
+// `highlighted` is a position in `lines`.
+pub data Card { title: Text, lines: List<Text>, highlighted: Size? = none }
 
 // A card starts below the row where the skiers wait. Its border and its title take some rows too.
 const highest_row = 5
@@ -121,15 +122,21 @@ pub fn list(book: Frozen<Book>?, chosen: Size, rows: Size) -> Card {
   var lines: List<Text> = [list_row(" ", "Heap", "Class", "Total", "Place")]
   shown = min(count, rows - highest_row - framing_rows - lines.size)
   first = max(min(chosen - shown / 2, count - shown), 0)
+  var highlighted: Size? = none
   for position in first..first + shown {
     contest = found.recent(position)
     record = found.records.get(contest) else panic("a listed record is in the book")
+    if position == chosen { highlighted = lines.size }
     mark = if position == chosen { ">" } else { " " }
     place = "{record.place}{ordinal(record.place)}"
     lines.push(list_row(mark, "{contest.heap}", contest.class.title, seconds(record.total), place))
   }
 
-  Card { title: "{title}  {(chosen + 1).with_commas()} of {count.with_commas()}", lines }
+  Card {
+    title: "{title}  {(chosen + 1).with_commas()} of {count.with_commas()}",
+    lines,
+    highlighted,
+  }
 }
 
 // Draws the card in the middle of the frame, but below the start, where the skiers wait.
@@ -148,5 +155,10 @@ pub fn Card.draw(self, edit frame: Frame) {
 
   title = Style { ..paper, color: :rgb(255, 205, 90), bold: true }
   frame.put(left + 2 + (inside - @title.char_count()) / 2, top + 1, @title, title)
-  for i, line in @lines { frame.put(left + 2, top + 3 + i, line, paper) }
+
+  highlight = Style { color: paper.background, background: title.color }
+  for i, line in @lines {
+    style = if @highlighted == i { highlight } else { paper }
+    frame.put(left + 1, top + 3 + i, " {line.pad_end(inside)} ", style)
+  }
 }

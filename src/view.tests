@@ -956,6 +956,40 @@ test "a list of 1,000 records scrolls, and each can be chosen" {
   expect screen.contains("1,000 of 1,000") and game.press("\r").contains("Heap {last - 999}")
 }
 
+// The text in the list's rows that's on another background than its heading.
+fn highlighted_rows(app: App, palette: colors.ColorSupport) -> List<Text> {
+  parts = styled_text(app, palette)
+  heading = parts.first_where(part => part.text.contains("Place")) else panic("the list isn't up")
+  parts
+    .filter(
+      part => part.text.contains("Ladle") and part.style.background != heading.style.background
+    )
+    .map(part => part.text)
+}
+
+test "the whole of the chosen row is highlighted, and no other, in any colors" {
+  set_time_limit(120s)
+  shelve_records([3, 2, 1])
+  var game = on_heap_3()
+  for (keys, heap) in [("b", 1), (down, 2), (down, 3)] {
+    _ = game.press(keys)
+    for palette in [colors.ColorSupport.ansi16, :ansi256, :true_color] {
+      expect highlighted_rows(game.app, palette)
+        == [" >          {heap}  Ladle        60.00    1st "]
+    }
+  }
+}
+
+test "the highlight stays on the chosen row when the list scrolls" {
+  shelve_records(List.filled_by(20, heap => heap))
+  var game = on_heap_3()
+  _ = game.press("b")
+  for chosen in 0..20 {
+    shown = cards.list(game.app.book, chosen, min_rows - 1)
+    expect shown.highlighted is some(at) and shown.lines[at].starts_with(">")
+  }
+}
+
 table Key | sent: Str {
   left    | "a"
   right   | "d"
