@@ -2,6 +2,7 @@
 import ./book { Book, Record }
 import ./book_file { Receipt }
 import ./picture
+import ./pilot { Pilot }
 import ./race { Class, Contest, Race }
 import ./run { Gap }
 import ./skier { Steer }
@@ -26,6 +27,8 @@ pub type App {
   pub readonly receipt: Receipt? = none,
   // The position in the list of records that the player has moved to.
   pub readonly chosen: Size = 0,
+  // The coach, while it has the player's skis.
+  coach: Pilot? = none,
 }
   // Until there's a new race, the hill changes only while a heat is being skied.
   claim every method except [play_again, choose_class, open_chosen, steer, tick] {
@@ -97,13 +100,32 @@ pub fn App.pause(edit self) {
   if @screen is :racing { @screen = :paused }
 }
 
+pub fn App.is_coach_steering(self) -> Bool { @coach is not none }
+
+// Hands the player's skis to the coach, or takes them back.
+pub fn App.toggle_coach(edit self) {
+  if @screen is not :racing or @race.player().run.is_finished() { return }
+  @coach = if @is_coach_steering() { none } else { Pilot.coach(@race.hill.gates) }
+}
+
+// The key that the coach presses before the next tick.
+fn App.coach_key(self) -> Steer? {
+  (try @coach).choose(@race.player().run.skier, @race.hill.gates, @race.ticks)
+}
+
 pub fn App.steer(edit self, steer: Steer) {
-  if @screen is :racing { @race.steer(steer) }
+  if @screen is not :racing { return }
+  @coach = none
+  @race.steer(steer)
 }
 
 pub fn App.tick(edit self) {
   if @screen is not :racing { return }
+
+  // A rival turns partway through a tick, but the coach has to turn between two, as the keys do.
+  if @coach_key() is some(key) { @race.steer(key) }
   @race.tick()
+  if @race.player().run.is_finished() { @coach = none }
   if @race.is_heat_over() { @screen = :results }
 }
 

@@ -35,6 +35,13 @@ pub fn Pilot.new(style: Style, gates: [Gate], edit rng: Rng) -> Pilot {
   Pilot { style, aims }
 }
 
+// The coach's aim is never off, so any generator plans the same line. It mustn't be the race's,
+// since drawing from that would change the rivals' later heats, which no key can do.
+pub fn Pilot.coach(gates: [Gate]) -> Pilot {
+  var rng = random.new(0)
+  Pilot(Style { reaction: 2, wobble: 0 }, gates, edit rng)
+}
+
 // The heading that comes closest to its aim at the next gate that's still standing.
 fn Pilot.best_heading(self, skier: Skier, gates: [Gate]) -> Heading {
   proved require @has_planned(gates)

@@ -89,6 +89,7 @@ fn handle_keys(edit app: App, picture_rows: Size) {
     }
   }
 
+  if is_pressed('c') { app.toggle_coach() }
   if is_pressed('r') { app.play_again(is_new_heap: false) }
   if is_pressed('n') { app.play_again(is_new_heap: true) }
   if is_pressed('b') { app.toggle_list() }

@@ -1032,3 +1032,134 @@ test "the final results, the split and the list can be read in any colors" {
     }
   }
 }
+
+// Runs the heat until the player's clock shows that time.
+fn Game.ski_until(edit self, time: Int) {
+  while @app.race.player().run.time < time { @app.tick() }
+}
+
+// The results of heat 1: each name with its time and penalty, and then the line below them.
+fn heat_on(screen: Str) -> Text {
+  rows = hill_lines(screen).filter_map(line => {
+    words = (try line.split_text("│").get(1)).words().list()
+    match words {
+      [_, "Pip" | "Clove" | "Mote" | "You", ..] => words[1..words.size - 1].join(" ")
+      [_, _, "buried,", ..] => words.join(" ")
+      else => none
+    }
+  })
+
+  rows.join(", ")
+}
+
+const coached_heat = "You 21.18, Mote 20.38 +6, Pip 21.10 +8, Clove 19.57 +12, "
+  + "3 gates buried, 786 grains off the table."
+
+test "the coach steers from the countdown to the finish, and not in the next heat" {
+  var game = on_heap_3()
+  _ = game.press("{left} c")
+  while not game.app.race.player().run.is_finished() {
+    expect game.app.is_coach_steering()
+    game.app.tick()
+  }
+
+  expect not game.app.is_coach_steering() and game.app.screen == :racing
+  expect heat_on(game.finish_heat()) == coached_heat
+
+  _ = game.press(" ")
+  while game.app.screen is :racing {
+    expect not game.app.is_coach_steering()
+      and game.app.race.player().run.skier.heading == :straight
+    game.app.tick()
+  }
+}
+
+test "the coach can take over partway down, and a penalty from before stays" {
+  var game = on_heap_3()
+  _ = game.press(" ")
+  game.ski_until(500)
+  expect game.app.race.player().run.verdicts[0] == :missed
+  _ = game.press(each("c", "C"))
+  expect heat_on(game.finish_heat())
+    == "Clove 22.15, You 21.04 +2, Pip 21.82 +6, Mote 21.50 +8, "
+      + "2 gates buried, 1,422 grains off the table."
+}
+
+test "c again gives the skis back, pointing as they are" {
+  var game = on_heap_3()
+  _ = game.press(" c")
+  game.ski_until(1000)
+  before = game.app.race
+  _ = game.press("c")
+  expect not game.app.is_coach_steering() and is_same_race(game.app.race, before)
+  expect heat_on(game.finish_heat())
+    == "Clove 20.73 +2, Pip 21.85 +6, Mote 20.13 +12, You 24.90 +10, "
+      + "1 gate buried, 0 grains off the table."
+}
+
+test "a steering key gives the skis back, and steers" {
+  (key, score) = each((down, "19.99 +6"), (left, "20.70 +12"))
+  var game = on_heap_3()
+  _ = game.press(" c")
+  game.ski_until(1000)
+  expect game.press(key).contains("|@|") == (key == down) and not game.app.is_coach_steering()
+
+  results = heat_on(game.finish_heat())
+  expect results.contains("You {score}, ")
+  expect results.replace("You {score}, ", "")
+    == "Clove 20.77 +2, Pip 22.01 +6, Mote 20.42 +8, 1 gate buried, 862 grains off the table."
+}
+
+test "in the countdown too, only c and the steering keys give the skis back" {
+  var game = on_heap_3()
+  _ = game.press(" c{up}wrnb\r")
+  expect game.app.is_coach_steering()
+  _ = game.press(each("c", left, right, down, "a", "d", "s"))
+  expect not game.app.is_coach_steering() and is_same_race(game.app.race, Race.new(3))
+}
+
+type Interruption = space | shell | stall | small_terminal
+
+test "the coach stays through any pause, in which c and the steering keys do nothing" {
+  run_as_written()
+  var game = on_heap_3()
+  _ = game.press("{left} c")
+  game.ski_until(1000)
+  _ = game.screen()
+  match each(Interruption.all) {
+    :space => game.session.send_keys(" ")
+    :shell => game.play(away: 3s, keys: [(10ms, ctrl_z), (5s, "")])
+    :stall => game.session.advance(3s)
+    :small_terminal => game.session.resize((60, 20))
+  }
+
+  _ = game.screen()
+  game.session.resize((80, 20))
+  for key in ["c", left] {
+    expect game.press(key).contains("PAUSED") and game.app.is_coach_steering()
+  }
+
+  _ = game.press(" ")
+  expect heat_on(game.finish_heat()) == coached_heat
+}
+
+test "c works only in a heat that's running, until the player's finish" {
+  stage = each(Stage.all)
+  var game = Game.at(stage)
+  _ = game.press("c")
+  expect game.app.is_coach_steering() == (stage is :countdown | :skiing)
+}
+
+test "a c that does nothing isn't kept for later, and the coach can ski heat 2" {
+  var game = on_heap_3()
+  _ = game.press("c ")
+  while not game.app.race.player().run.is_finished() { game.app.tick() }
+  _ = game.press("c")
+  expect heat_on(game.finish_heat())
+    .starts_with("Clove 21.65, Mote 20.74 +6, Pip 22.29 +6, You 18.95 +18, ")
+
+  _ = game.press("c c")
+  results = game.finish_heat()
+  expect results.contains("18.95 +18  21.60   ")
+  expect totals_on(results) == "Clove 42.94, Mote 48.43, Pip 49.28, You 58.55"
+}
