@@ -59,7 +59,13 @@ fn gap_text(gap: Gap) -> (Text, Style) {
   (seconds(0), Style {})
 }
 
-pub fn draw(race: Race, rows: Size, gap: Gap? = none, has_started: Bool = true) -> Frame {
+pub fn draw(
+  race: Race,
+  rows: Size,
+  gap: Gap? = none,
+  has_started: Bool = true,
+  is_coach_steering: Bool = false,
+) -> Frame {
   var frame = Frame.new((columns, rows))
   frame.put(0, 0, "SUGAR BOWL SLALOM", bold)
   frame.put(0, 1, "Heap {race.contest.heap}", faint)
@@ -91,6 +97,7 @@ pub fn draw(race: Race, rows: Size, gap: Gap? = none, has_started: Bool = true) 
   frame.put(0, 14, "Grains", faint)
   draw_pair(edit frame, 15, "On slope", slope.grains().with_commas(), Style {})
   draw_pair(edit frame, 16, "Off table", slope.off_table.with_commas(), Style {})
+  if is_coach_steering { frame.put(0, 18, "Coach steering", gold) }
   frame
 }
 

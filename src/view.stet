@@ -100,7 +100,7 @@ fn key_help(app: App) -> Str {
   if app.inspected is not none { return "↑ ↓ look over the slope   Space back   q quit" }
   match app.screen {
     :title => "Space start   ← → class   b records   ↑ ↓ look over the slope   q quit"
-    :racing => "← → turn   ↓ point straight down   Space pause   q quit"
+    :racing => "← → turn   ↓ point straight down   c coach   Space pause   q quit"
     :paused => "PAUSED   Space carry on   q quit"
     :results if app.is_race_over() =>
       "r rematch   n new heap   b records   ↑ ↓ look over the slope   q quit"
@@ -129,7 +129,13 @@ fn draw(edit frame: Frame, app: App) {
   frame.put_frame(
     left + picture.columns + 1,
     0,
-    scoreboard.draw(app.race, frame.rows - 1, app.gap(), app.has_started()),
+    scoreboard.draw(
+      app.race,
+      frame.rows - 1,
+      app.gap(),
+      app.has_started(),
+      app.is_coach_steering(),
+    ),
   )
   frame.put(left + 1, frame.rows - 1, key_help(app), Style { bold: app.screen is not :racing })
 }

@@ -1063,7 +1063,7 @@ test "the coach steers from the countdown to the finish, and not in the next hea
     game.app.tick()
   }
 
-  expect not game.app.is_coach_steering() and game.app.screen == :racing
+  expect not game.screen().contains("Coach steering") and game.app.screen == :racing
   expect heat_on(game.finish_heat()) == coached_heat
 
   _ = game.press(" ")
@@ -1136,7 +1136,7 @@ test "the coach stays through any pause, in which c and the steering keys do not
   _ = game.screen()
   game.session.resize((80, 20))
   for key in ["c", left] {
-    expect game.press(key).contains("PAUSED") and game.app.is_coach_steering()
+    expect game.press(key).contains("PAUSED") and game.screen().contains("Coach steering")
   }
 
   _ = game.press(" ")
@@ -1146,8 +1146,7 @@ test "the coach stays through any pause, in which c and the steering keys do not
 test "c works only in a heat that's running, until the player's finish" {
   stage = each(Stage.all)
   var game = Game.at(stage)
-  _ = game.press("c")
-  expect game.app.is_coach_steering() == (stage is :countdown | :skiing)
+  expect game.press("c").contains("Coach steering") == (stage is :countdown | :skiing)
 }
 
 test "a c that does nothing isn't kept for later, and the coach can ski heat 2" {
@@ -1162,4 +1161,22 @@ test "a c that does nothing isn't kept for later, and the coach can ski heat 2" 
   results = game.finish_heat()
   expect results.contains("18.95 +18  21.60   ")
   expect totals_on(results) == "Clove 42.94, Mote 48.43, Pip 49.28, You 58.55"
+}
+
+test "the coach's line on the panel and its key fit the smallest screen, and hide nothing" {
+  set_time_limit(120s)
+  _ = book_file.save(shelved(), skied(:no_steering))
+  var game = on_heap_3(), was_panel_full = false
+  _ = game.press(" c")
+  while not game.app.race.player().run.is_finished() {
+    (alone, coached) = (game.press("c"), game.press("c"))
+    expect coached.contains("Coach steering") and not alone.contains("Coach steering")
+    expect coached.replace(" Coach steering", "").lines().map(line => line.trim_end())
+      == alone.lines()
+    expect last_line(coached) == "← → turn   ↓ point straight down   c coach   Space pause   q quit"
+    if coached.contains("Riding the slide!") and coached.contains("Split") { was_panel_full = true }
+    for _ in 0..5 { game.app.tick() }
+  }
+
+  expect was_panel_full
 }

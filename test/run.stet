@@ -42,6 +42,10 @@ fn main() {
   // Going straight down misses a gate.
   wait_for(terminal, edit screen, "+2s")
   wait_for(terminal, edit screen, "/@/", keys: "\x1b[D")
+
+  // The coach makes a gate.
+  wait_for(terminal, edit screen, "Coach steering", keys: "c")
+  wait_for(terminal, edit screen, "✓✓")
   terminal.add("q".bytes)
 
   // Read to the end, since it can't end while the terminal's buffer is full.
