@@ -29,6 +29,8 @@ pub type App {
   pub readonly chosen: Size = 0,
   // The coach, while it has the player's skis.
   coach: Pilot? = none,
+  // Whether the player's clock has run while the coach had the skis, in any heat of this race.
+  pub readonly is_coached: Bool = false,
 }
   // Until there's a new race, the hill changes only while a heat is being skied.
   claim every method except [play_again, choose_class, open_chosen, steer, tick] {
@@ -121,6 +123,7 @@ pub fn App.steer(edit self, steer: Steer) {
 
 pub fn App.tick(edit self) {
   if @screen is not :racing { return }
+  if @is_coach_steering() and @race.player().run.is_under_way() { @is_coached = true }
 
   // A rival turns partway through a tick, but the coach has to turn between two, as the keys do.
   if @coach_key() is some(key) { @race.steer(key) }

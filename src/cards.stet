@@ -75,6 +75,7 @@ fn receipt_line(receipt: Receipt) -> Text {
     :entered(:record_stands(at)) => "Record stands at {seconds(at)}"
     :unreadable => unreadable
     :not_saved => "Record not saved"
+    :coached => "No record, since the coach steered"
   }
 }
 

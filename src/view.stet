@@ -55,7 +55,9 @@ fn keep_book(edit app: App, file: BookFile?) {
   claim if app.is_race_over() { app.receipt is not none }
 
   if app.wants_book { app.see_book(book_file.read(file)) }
-  if app.is_race_over() and app.receipt is none { app.keep_receipt(book_file.save(file, app.race)) }
+  if app.is_race_over() and app.receipt is none {
+    app.keep_receipt(if app.is_coached { :coached } else { book_file.save(file, app.race) })
+  }
 }
 
 // Caps Lock shouldn't cost anyone a race.

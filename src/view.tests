@@ -1180,3 +1180,37 @@ test "the coach's line on the panel and its key fit the smallest screen, and hid
 
   expect was_panel_full
 }
+
+const no_record = "No record, since the coach steered"
+
+test "a coached race has splits and final results, but leaves the player's record standing" {
+  _ = book_file.save(shelved(), skied(:no_steering))
+  (saved, coached) = (io.read(shelved().path), each(1, 2, 3))
+  var game = on_heap_3(), results = ""
+  for heat in 1..=3 {
+    _ = game.press(if heat == coached { " c" } else { " " })
+    results = game.finish_heat()
+  }
+
+  total = game.app.race.player().total()
+  expect total < 9818 and split_on(results) == "-{scoreboard.seconds(9818 - total)}"
+  expect results.contains("the Sugar Bowl") and results.contains(no_record)
+  expect io.read(shelved().path) == saved and game.press("bb") == results
+
+  expect game.press("r").contains("Record 98.18")
+  expect game.ski(:left_dodge).contains("New record by 0.13")
+}
+
+test "a race is the player's own if the coach leaves at the start, but not one tick later" {
+  is_late = each(false, true)
+  var game = on_heap_3()
+  _ = game.press(" c")
+  while not game.app.race.player().run.is_under_way() { game.app.tick() }
+  if is_late { game.app.tick() }
+  _ = game.press("c")
+
+  results = game.ski(:no_steering)
+  expect results.contains(if is_late { no_record } else { "First record" })
+  expect io.exists("games") == not is_late
+  expect is_late or totals_on(results) == usual_totals
+}
