@@ -52,6 +52,21 @@ pub type App {
   // The results are never shown early.
   claim if @screen is :results { @race.is_heat_over() }
 
+  // The coach comes only when it's called and leaves at the player's finish, so no heat starts with
+  // it.
+  claim every method except [toggle_coach] {
+    if old @coach is none { @coach is none }
+  }
+  claim if @coach is not none {
+    @screen is :racing | :paused and not @race.player().run.is_finished()
+  }
+  claim if @coach is some(coach) { coach.has_planned(@race.hill.gates) }
+
+  // Only a tick makes a race coached, and it stays so until it's replaced by one that's unstarted.
+  claim every method except [tick] {
+    @is_coached == old @is_coached or not @is_coached and is_unstarted(@race)
+  }
+
 pub fn App.new(heap: u32, class: Class = :tablespoon) -> App { App { race: Race.new(heap, class) } }
 
 spec fn is_unstarted(race: Race) -> Bool { race.heat == 1 and race.ticks == 0 }
@@ -106,12 +121,17 @@ pub fn App.is_coach_steering(self) -> Bool { @coach is not none }
 
 // Hands the player's skis to the coach, or takes them back.
 pub fn App.toggle_coach(edit self) {
+  claim identical(@race, old @race)
+  claim old @screen is :racing or identical(self, old self)
+
   if @screen is not :racing or @race.player().run.is_finished() { return }
   @coach = if @is_coach_steering() { none } else { Pilot.coach(@race.hill.gates) }
 }
 
 // The key that the coach presses before the next tick.
 fn App.coach_key(self) -> Steer? {
+  claim if @coach is none { result is none }
+
   (try @coach).choose(@race.player().run.skier, @race.hill.gates, @race.ticks)
 }
 
@@ -121,7 +141,24 @@ pub fn App.steer(edit self, steer: Steer) {
   @race.steer(steer)
 }
 
+// The race a tick later, for a player with no coach who presses that key or none. Only a claim uses
+// this.
+fn by_hand(take race: Race, key: Steer?) -> Race {
+  if key is some(steer) { race.steer(steer) }
+  race.tick()
+  race
+}
+
 pub fn App.tick(edit self) {
+  // **The coach can do nothing that the player couldn't do with the keys.**
+  claim if old @screen is :racing { identical(@race, by_hand(old @race, (old self).coach_key())) }
+
+  claim @is_coached
+    == (old @is_coached
+      or old @screen is :racing
+        and old @coach is not none
+        and (old @race).player().run.is_under_way())
+
   if @screen is not :racing { return }
   if @is_coach_steering() and @race.player().run.is_under_way() { @is_coached = true }
 

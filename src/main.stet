@@ -25,6 +25,9 @@ claim never uses slope.Slope.new except [App.new]
 // **A record is never lost.** Nothing but a save changes a file.
 claim never uses files except [files.read, book_file.save]
 
+// Every save goes past the test that keeps a coached race out of the book.
+claim never uses book_file.save except [view.keep_book]
+
 // Ski three heats down a heap of spilled sugar.
 data Options {
   seed: u32?,       // the number of the heap to ski, or a random one if it's left out

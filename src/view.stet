@@ -54,6 +54,9 @@ pub fn show(edit app: App, file: BookFile?) {
 fn keep_book(edit app: App, file: BookFile?) {
   claim if app.is_race_over() { app.receipt is not none }
 
+  // **A record is a whole race that the player skied.**
+  claim if app.is_coached { book_file.save never called }
+
   if app.wants_book { app.see_book(book_file.read(file)) }
   if app.is_race_over() and app.receipt is none {
     app.keep_receipt(if app.is_coached { :coached } else { book_file.save(file, app.race) })
