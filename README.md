@@ -13,6 +13,7 @@ It needs a terminal of at least 80 by 20, and looks best in full color. The race
 |-|-|
 | ← → or a d | Turn one notch. There are two to each side. On the title card, choose a class. |
 | ↓ or s | Point straight down |
+| c | In a heat, hand your skis to the coach, or take them back |
 | Space | Start a heat, pause, or carry on |
 | ↑ ↓ or w s | Look over the slope, before or after a heat |
 | r, n | After a race, play the same heap again, or a new one |
@@ -21,6 +22,9 @@ It needs a terminal of at least 80 by 20, and looks best in full color. The race
 | q | Quit |
 
 You are `|@|`. White sugar is gentle, and blue is steep, fast and ready to slide. Gold `▒▒` is sliding: stay just ahead of it for a ride, or turn hard to get off. Loose heaps `∴` slow you down and cover any track, `‿` is where sugar has been scoured away, and `·` is a pile that's about to topple.
+
+## The coach
+To see how the gates should be skied, press `c` at any time from a heat's countdown to your finish. The panel says "Coach steering" until you finish, press `c` again or steer. The heat counts toward the race like any other. But a record is a race that you skied yourself, so a race sets none if your clock ran while the coach had the skis.
 
 ## Classes and records
 The rivals come in three classes. Teaspoon is the easiest to beat, the game opens on Tablespoon, and Ladle is the hardest.
@@ -37,8 +41,9 @@ The book is the file `~/.local/share/sugar-bowl-slalom/records`, or `$XDG_DATA_H
 - **Gates.** Every skier is judged once at every gate of every heat, on reaching its row. It's a miss exactly when the gate is standing and the skier is outside its toothpicks. A slide or a turn buries a gate exactly when the sugar in it has risen 3 grains on average, and no gate moves or comes back. That a course has at least 11 gates, which start out standing and can be reached, is only tested.
 - **Times.** A skier's clock runs only from their start to the finish line, and is rounded up to a hundredth of a second. The keys steer only the player. That the clock keeps real time, and stops for a stalled terminal or for Ctrl-Z, is only tested.
 - **The lowest combined time wins.** A race is over only when all four have skied three heats, and everyone carries their time and penalties from one heat to the next, in which those with lower totals start later. A skier's place is one more than the number with a lower total, and the final headline is made from exactly those with the lowest. Its wording is only tested.
-- **Every heat ends,** whichever way and however often the player turns. Everyone gets down, every slide comes to rest, and then the results come up, and never sooner. No tick or turn panics on the way, short of a heat of a hundred million years. This holds as long as ticks keep coming. That the terminal sends them, and how long a heat takes, are only tested.
+- **Every heat ends,** whichever way and however often the player or the coach turns. Everyone gets down, every slide comes to rest, and then the results come up, and never sooner. No tick or turn panics on the way, short of a heat of a hundred million years. This holds as long as ticks keep coming. That the terminal sends them, and how long a heat takes, are only tested.
 - **Records.** Only a race that's over is entered in the book, under its own heap and class, with the player's total, place and splits. It replaces a record exactly when its total is lower, and changes no other. A saved book reads back as it was written. Given what the file holds, a save refuses it if it doesn't read as a book, and otherwise keeps every record or a lower total. Nothing but a save writes a file. That the save comes as the results do, that damage is noticed, that the book survives a kill, a power cut and other games' saves, and the order of the list, are only tested.
+- **The coach can do nothing that you couldn't.** A tick with the coach leaves the race exactly as one steering key or none, and then a tick, would. Without the coach, no key is pressed for you. Handing the skis over or back changes nothing in the race, and does nothing unless a heat is running. The coach comes only when it's called, and is gone at your finish. A race counts as coached exactly when your clock has run while the coach had the skis, and then it's never saved. Which keys the coach presses and how often, that it comes when it's called, and that it stays through a pause and leaves when you take the skis back, are only tested.
 - **Splits.** There's one for each gate and each finish so far, and it's taken from the combined time at that tick, with its penalties. Comparing it with the right record is only tested.
 
 The proofs stop short of the screen. Tests read it to check that the gates, the player and the finish are drawn where they're judged, that the two counts of grains add up, and that the panel and the results give the right times, verdicts and winner. They also check the scrolling, and that nothing is drawn in the color behind it, even in 16 colors. Spilling the heap, speeds and rides, the rivals and their classes, and the keys are only tested too. So is that neither the book nor a key before the start changes a race. slow/save.py skis whole races with the built program, which takes too long for the gate.
@@ -49,8 +54,8 @@ The game's own indexes and arithmetic are all proved to be in range. Setting up 
 | In src/ | What it has |
 |-|-|
 | slope, heap, gates, hill | The piles and how they topple, a new heap, the gates, and all of them together |
-| skier, pilot, run, race | How a skier moves, how a rival steers, one timed run, and the three heats |
+| skier, pilot, run, race | How a skier moves, how a rival or the coach steers, one timed run, and the three heats |
 | book, book_file | The records, and the file that keeps them |
-| app, view, main | The screens, the keys and the terminal |
+| app, view, main | The screens, who has the skis, the keys and the terminal |
 | picture, scoreboard, cards | The drawing |
 | ending | The proof that every heat ends, which the game doesn't call |
