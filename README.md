@@ -43,7 +43,7 @@ The book is the file `~/.local/share/sugar-bowl-slalom/records`, or `$XDG_DATA_H
 - **The lowest combined time wins.** A race is over only when all four have skied three heats, and everyone carries their time and penalties from one heat to the next, in which those with lower totals start later. A skier's place is one more than the number with a lower total, and the final headline is made from exactly those with the lowest. Its wording is only tested.
 - **Every heat ends,** whichever way and however often the player or the coach turns. Everyone gets down, every slide comes to rest, and then the results come up, and never sooner. No tick or turn panics on the way, short of a heat of a hundred million years. This holds as long as ticks keep coming. That the terminal sends them, and how long a heat takes, are only tested.
 - **Records.** Only a race that's over is entered in the book, under its own heap and class, with the player's total, place and splits. It replaces a record exactly when its total is lower, and changes no other. A saved book reads back as it was written. Given what the file holds, a save refuses it if it doesn't read as a book, and otherwise keeps every record or a lower total. Nothing but a save writes a file. That the save comes as the results do, that damage is noticed, that the book survives a kill, a power cut and other games' saves, and the order of the list, are only tested.
-- **The coach can do nothing that you couldn't.** A tick with the coach leaves the race exactly as one steering key or none, and then a tick, would. Without the coach, no key is pressed for you. Handing the skis over or back changes nothing in the race, and does nothing unless a heat is running. The coach comes only when it's called, and is gone at your finish. A race counts as coached exactly when your clock has run while the coach had the skis, and then it's never saved. Which keys the coach presses and how often, that it comes when it's called, and that it stays through a pause and leaves when you take the skis back, are only tested.
+- **The coach can do nothing that you couldn't.** A tick with the coach leaves the race exactly as one steering key or none, and then a tick, would. Without the coach, no key is pressed for you. Handing the skis over, or taking them back without steering, changes nothing in the race, and does nothing unless a heat is running. The coach comes only when it's called, and is gone at your finish. A race counts as coached exactly when your clock has run while the coach had the skis, and then it's never saved. Which keys the coach presses and how often, that it comes when it's called, and that it stays through a pause and leaves when you take the skis back, are only tested.
 - **Splits.** There's one for each gate and each finish so far, and it's taken from the combined time at that tick, with its penalties. Comparing it with the right record is only tested.
 
 The proofs stop short of the screen. Tests read it to check that the gates, the player and the finish are drawn where they're judged, that the two counts of grains add up, and that the panel and the results give the right times, verdicts and winner. They also check the scrolling, and that nothing is drawn in the color behind it, even in 16 colors. Spilling the heap, speeds and rides, the rivals and their classes, and the keys are only tested too. So is that neither the book nor a key before the start changes a race. slow/save.py skis whole races with the built program, which takes too long for the gate.
