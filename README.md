@@ -35,20 +35,26 @@ The book is the file `~/.local/share/sugar-bowl-slalom/records`, or `$XDG_DATA_H
 
 ## What's proved
 - **No grain is lost or made.** The grains on the slope and those counted off the table always add up to what was spilled.
-- **Only a pile that's too steep topples.** In each step of a slide, a pile gets lower only if it stood more than the allowed number of grains above a neighbor, and higher only beside such a pile. One that an earlier fall in that step has propped up doesn't topple. Grains leave the table only when a pile in the last row is too steep. That the number is 8, and how much a pile sheds, are only tested.
-- **Nothing is smoothed over.** Whichever code changes a pile, it's by a push between two piles, or by the fall of one that's too steep, which raises only its neighbors. Nothing is pushed in a tick in which nobody turns, even while a slide runs. A turn pushes grains from the pile behind the skis to the next one on its outside, unless that's a wall, and moves no others. Gliding moves none, and sugar that's at rest stays put until somebody turns. Pausing and starting the next heat change no pile, gate or track, and a race that has started is never replaced before it's over, and keeps its heap and class. How many grains each speed pushes is only tested, and so is that a tick with a turn in it makes no other push.
-- **Tracks.** Gliding, turning and a slide's step wipe out a track only if its own pile is too steep. That a loose heap is drawn over a track, which shows again once the heap has gone, is only tested.
-- **Gates.** Every skier is judged once at every gate of every heat, on reaching its row. It's a miss exactly when the gate is standing and the skier is outside its toothpicks. A slide or a turn buries a gate exactly when the sugar in it has risen 3 grains on average, and no gate moves or comes back. That a course has at least 11 gates, which start out standing and can be reached, is only tested.
-- **Times.** A skier's clock runs only from their start to the finish line, and is rounded up to a hundredth of a second. The keys steer only the player. That the clock keeps real time, and stops for a stalled terminal or for Ctrl-Z, is only tested.
-- **The lowest combined time wins.** A race is over only when all four have skied three heats, and everyone carries their time and penalties from one heat to the next, in which those with lower totals start later. A skier's place is one more than the number with a lower total, and the final headline is made from exactly those with the lowest. Its wording is only tested.
-- **Every heat ends,** whichever way and however often the player or the coach turns. Everyone gets down, every slide comes to rest, and then the results come up, and never sooner. No tick or turn panics on the way, short of a heat of a hundred million years. This holds as long as ticks keep coming. That the terminal sends them, and how long a heat takes, are only tested.
-- **Records.** Only a race that's over is entered in the book, under its own heap and class, with the player's total, place and splits. It replaces a record exactly when its total is lower, and changes no other. A saved book reads back as it was written. Given what the file holds, a save refuses it if it doesn't read as a book, and otherwise keeps every record or a lower total. Nothing but a save writes a file. That the save comes as the results do, that damage is noticed, that the book survives a kill, a power cut and other games' saves, and the order of the list, are only tested.
-- **The coach can do nothing that you couldn't.** A tick with the coach leaves the race exactly as one steering key or none, and then a tick, would. Without the coach, no key is pressed for you. Handing the skis over, or taking them back without steering, changes nothing in the race, and does nothing unless a heat is running. The coach comes only when it's called, and is gone at your finish. A race counts as coached exactly when your clock has run while the coach had the skis, and then it's never saved. Which keys the coach presses and how often, that it comes when it's called, and that it stays through a pause and leaves when you take the skis back, are only tested.
-- **Splits.** There's one for each gate and each finish so far, and it's taken from the combined time at that tick, with its penalties. Comparing it with the right record is only tested.
+- **Only a pile that's too steep topples.** At the moment that it falls, it stands more than the allowed number of grains above a neighbor. Its grains land beside it, or leave the table from the last row. That the number is 8, and how much a pile sheds, are only tested.
+- **Nothing is smoothed over.** Grains move only when a pile topples, or by a push in a tick in which somebody turns. (A tick is one step of the game, 0.05 seconds.) A turn pushes grains from the pile behind the skis to the next one on the outside of the turn, unless that's a wall, and moves no others. Pausing and starting the next heat change no pile, gate or track. How many grains a turn pushes is only tested, and so is that nothing else pushes any in the same tick.
+- **A race that has started is never replaced before it's over,** and keeps its heap and class.
+- **A track is wiped out only if its own pile is too steep.**
+- **Every skier is judged once at every gate** of every heat, on reaching its row. It's a miss exactly when the gate is standing and the skier is outside its toothpicks. A gate is buried exactly when the sugar in it has risen 3 grains on average, and no gate moves or comes back. That a course has at least 11 gates, which start out standing and can be reached, is only tested.
+- **A skier's clock runs only from their start to the finish line,** and is rounded up to a hundredth of a second. That it keeps real time, and stops for a pause, a stalled terminal or Ctrl-Z, is only tested.
+- **Your steering turns no rival's skis.**
+- **The lowest combined time wins.** A race is over only when all four have skied three heats. Everyone carries their time and penalties into the next heat, where those with lower totals start later. A skier's place is one more than the number with a lower total, and the winners are exactly those with the lowest.
+- **Every heat ends,** however you or the coach steer, as long as ticks keep coming. Everyone gets down, every slide comes to rest, and only then do the results come up. No tick or turn crashes on the way, short of a heat of a hundred million years. That the ticks do come, and how long a heat takes, are only tested.
+- **Only a lower total replaces a record.** Only a race that's over is entered in the book, under its own heap and class, with your total, place and splits. It becomes the record exactly when there's none or its total is lower, and changes no other. What the game prepares to save reads back with the same records, and nothing but a save writes a file.
+- **The coach can do nothing that you couldn't.** Before each tick it presses one steering key or none, and without it no key is pressed for you. It comes only when it's called during a heat, and is gone at your finish. Handing the skis over, or taking them back without steering, changes nothing in the race. Which keys it presses and how often are only tested. So is that it comes when it's called, stays through a pause and leaves when you take the skis back.
+- **A race is never saved if your clock ran while the coach had the skis.** That any other race can set a record, such as the rematch after a coached one, is only tested.
+- **There's a split for each gate and each finish,** taken from the combined time at that moment, with its penalties. That it stays the same through the later heats, and is compared with the right record, is only tested.
 
-The proofs stop short of the screen. Tests read it to check that the gates, the player and the finish are drawn where they're judged, that the two counts of grains add up, and that the panel and the results give the right times, verdicts and winner. They also check the scrolling, and that nothing is drawn in the color behind it, even in 16 colors. Spilling the heap, speeds and rides, the rivals and their classes, and the keys are only tested too. So is that neither the book nor a key before the start changes a race. slow/save.py skis whole races with the built program, which takes too long for the gate.
+The game's own indexes and arithmetic are all proved to be in range. Setting up, saving and drawing aren't proved never to crash, since they call libraries, and check a few assumptions as they run.
 
-The game's own indexes and arithmetic are all proved to be in range. Setting up and drawing aren't proved never to panic, since they call libraries, and check a few assumptions as they run.
+The proofs stop short of these, which are only tested:
+- **The book's file.** That a save keeps the records already in the file isn't proved. Tests check it, even through a kill, a power cut and other games' saves. They also check that the save comes with the final results, and that a damaged book is noticed and left alone. slow/save.py saves whole races with the built program, which takes too long for the gate.
+- **The screen.** Tests read it to check that the gates, the player and the finish are drawn where they're judged, and that a track shows except under a loose heap. They check the times, verdicts, winner and counts of grains that it gives, the scrolling, the order of the list, and that nothing is drawn in the color behind it, even in 16 colors.
+- **The keys and the play:** what each key does, spilling the heap, speeds and rides, the rivals and their classes, and that neither the book nor a key before the start changes a race on the same heap and class.
 
 ## The code
 | In src/ | What it has |
