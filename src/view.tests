@@ -924,15 +924,17 @@ test "looking at the list after a race leaves its last split up" {
   expect split_on(game.press("b")) == "-0.13" and game.press("b") == results
 }
 
-// Saves a book that has a record in Ladle for each of these heaps, set in this order.
-fn shelve_records(heaps: [Int]) {
-  entries = heaps.map(heap => {
-    `[{"heap":` + "{heap}" + `,"class":"ladle"},{"total":6000,"place":1,"splits":[]}]`
-  })
-
+fn shelve(entries: [Text]) {
   body = `{"records":[` + entries.join(",") + "]}"
   io.make_folders(shelved().folder)
   io.save(shelved().path, "{body}\n{Int(crc.crc32(0, body)).hex(8)}\n")
+}
+
+// Saves a book that has a record in Ladle for each of these heaps, set in this order.
+fn shelve_records(heaps: [Int]) {
+  shelve(heaps.map(heap => {
+    `[{"heap":` + "{heap}" + `,"class":"ladle"},{"total":6000,"place":1,"splits":[]}]`
+  }))
 }
 
 test "a list of 1,000 records scrolls, and each can be chosen" {
@@ -1213,4 +1215,60 @@ test "a race is the player's own if the coach leaves at the start, but not one t
   expect results.contains(if is_late { no_record } else { "First record" })
   expect io.exists("games") == not is_late
   expect is_late or totals_on(results) == usual_totals
+}
+
+// Heap 3 in Tablespoon, with a record of 99.00 to beat.
+fn against_99() -> Game {
+  shelve([`[{"heap":3,"class":"tablespoon"},{"total":9900,"place":4,"splits":[]}]`])
+  on_heap_3()
+}
+
+// Sends the arrow that ends in that letter with one gap in it, in each of the usual ways.
+fn Game.press_in_pieces(edit self, letter: Str) -> Text {
+  (front, rest) = each(("\x1b", "["), ("\x1b[", ""), ("\x1b", "O"), ("\x1bO", ""))
+  @play(away: 0s, keys: [(10ms, front), (each(80ms, 900ms), rest + letter)])
+  @screen()
+}
+
+test "→ in two pieces doesn't call the coach, or cost the record" {
+  run_as_written()
+  set_time_limit(120s)
+  var game = against_99()
+  _ = game.press(" ")
+  expect not game.press_in_pieces("C").contains("Coach steering")
+  results = game.ski(:no_steering)
+  expect totals_on(results) == usual_totals and results.contains("New record by 0.82")
+}
+
+test "on the title card, an arrow in two pieces doesn't act as a letter" {
+  run_as_written()
+  (letter, class) = each(("D", Class.teaspoon), ("B", :tablespoon), ("A", :tablespoon))
+  var game = on_heap_3()
+  expect class_on(game.press_in_pieces(letter)) == class and game.app.screen == :title
+}
+
+fn a_second_in() -> Game {
+  var game = against_99()
+  _ = game.press(" ")
+  game.ski_until(100)
+  game
+}
+
+test "in a heat, an arrow in two pieces doesn't act as a letter" {
+  run_as_written()
+  (letter, skier) = each(("D", "/@/"), ("A", "|@|"))
+  var game = a_second_in()
+  expect game.press_in_pieces(letter).contains(skier)
+}
+
+test "a letter acts at once, by itself or after a lone Esc" {
+  run_as_written()
+  var game = a_second_in()
+  if each(false, true) {
+    game.play(away: 0s, keys: [(10ms, "\x1b"), (80ms, each("d", "D"))])
+  } else {
+    game.play(away: 0s, keys: [(10ms, "D")])
+  }
+
+  expect drawn().contains(`\@\`)
 }
