@@ -1272,3 +1272,64 @@ test "a letter acts at once, by itself or after a lone Esc" {
 
   expect drawn().contains(`\@\`)
 }
+
+// ↑ ↓ → ← as terminals send them, in each of their two modes, and then with a key held.
+table Form   | front: Str | letters: Str {
+  normal     | "\x1b["    | "ABCD"
+  keypad     | "\x1bO"    | "ABCD"
+  shift      | "\x1b[1;2" | "ABCD"
+  old_ctrl   | "\x1bO5"   | "ABCD"
+  rxvt_shift | "\x1b["    | "abcd"
+}
+
+type Direction = Int where 0 <= it < 4
+
+// This is in milliseconds.
+type KeyGap = Int where 0 <= it <= 1000
+
+// Sends an arrow with those gaps between its bytes, and checks it against a twin game that gets it
+// whole, at the moment of the last. Both then get the keys in `next`.
+fn check_pieces(app: App, form: Form, direction: Direction, gaps: [KeyGap], next: Str = "") {
+  arrow = form.front + form.letters[direction..direction + 1]
+  spread = gaps[..arrow.size - 1].sum()
+
+  // This puts the last byte between two ticks, where the order of events is certain.
+  lead = 60 - spread % 50
+  var keys = List.filled_by(arrow.size, i => {
+    (Duration.from_ms(if i == 0 { lead } else { gaps[i - 1] }), arrow[i..i + 1])
+  })
+
+  keys.push((1ms, next))
+
+  var game = Game { app, session: ui.Session.new((80, 24)) }
+  var twin = Game { app, session: ui.Session.new((80, 24)) }
+  game.play(away: 0s, keys: keys)
+  twin.play(away: 0s, keys: [(Duration.from_ms(lead + spread), arrow), (1ms, next)])
+  expect game.screen() == twin.screen() and game.app.race.entrants == twin.app.race.entrants
+}
+
+test "an arrow does what it would do whole, wherever it's split" {
+  run_as_written()
+  set_time_limit(120s)
+  (stage, gap) = each((Stage.title, KeyGap(1000)), (Stage.skiing, KeyGap(60)))
+  (app, form) = (Game.at(stage).app, each(Form.all))
+  for direction in 0..4 {
+    for splits in 1..1 << form.front.size {
+      gaps: List<KeyGap> =
+        List.filled_by(form.front.size, i => if (splits >> i) % 2 == 1 { gap } else { 0 })
+      check_pieces(app, form, direction, gaps)
+    }
+  }
+}
+
+test "on any screen and with any gaps, an arrow in pieces and the next key do what they should" (
+  stage: Stage,
+  form: Form,
+  direction: Direction,
+  gaps: [KeyGap; 5],
+  next: Key,
+) {
+  run_as_written()
+  set_time_limit(120s)
+  check_pieces(Game.at(stage).app, form, direction, gaps, next.sent)
+}
