@@ -18,6 +18,7 @@
 12. **A book that's damaged or unreadable is left untouched.**
 13. **The coach can do nothing that I couldn't do with the keys.**
 14. **The coach has no effect on a race in which I never press `c`.**
+15. **An arrow never does what another key does,** with gaps of up to a second inside it.
 
 ## Other rules
 - A pile has eight neighbors, and may stand 8 grains above each. One that topples sheds 2 grains to each neighbor that's more than 6 below it.
@@ -34,6 +35,7 @@
 - A race is coached once the player's clock has run while the coach had the skis, in any heat. Its final results say "No record, since the coach steered", and the book isn't touched. Taking the skis back before the start doesn't make it coached.
 - The game opens on Tablespoon. Choosing a class stops at the ends, and `r` and `n` keep it.
 - `b`, ← and → do nothing while the player looks over the slope.
+- An arrow that arrives in pieces acts as its last one comes. For a little over a second after Esc and `[` or `O`, which is also how Alt-[ and Alt-O are sent, a capital or `a` to `d` is taken for the end of such a key. Any other key acts as usual.
 - Every skier has a solid badge in their own color. No countdown shows before heat 1 starts. Everything fits 80 by 20, and can be read in 16 colors.
 - Skiers start 0.7 seconds apart, each with their own clock, and pass through one another. After the first heat, the leader starts last.
 - A heat ends when everyone is down and the last slide has stopped. Slides run faster once everyone is down.

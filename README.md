@@ -21,6 +21,8 @@ It needs a terminal of at least 80 by 20, and looks best in full color. The race
 | Ctrl-Z | Go to the shell. After `fg`, a heat is paused until you press Space. |
 | q | Quit |
 
+An arrow key is sent as several bytes, and still works if an uneven connection puts gaps of up to a second between them. After a longer gap its last byte may be read as a letter, so on such a connection steer with `a`, `d` and `s`.
+
 You are `|@|`. White sugar is gentle, and blue is steep, fast and ready to slide. Gold `▒▒` is sliding: stay just ahead of it for a ride, or turn hard to get off. Loose heaps `∴` slow you down and cover any track, `‿` is where sugar has been scoured away, and `·` is a pile that's about to topple.
 
 ## The coach
@@ -54,7 +56,7 @@ The game's own indexes and arithmetic are all proved to be in range. Setting up,
 The proofs stop short of these, which are only tested:
 - **The book's file.** That a save keeps the records already in the file isn't proved. Tests check it, even through a kill, a power cut and other games' saves. They also check that the save comes with the final results, and that a damaged book is noticed and left alone. slow/save.py saves whole races with the built program, which takes too long for the gate.
 - **The screen.** Tests read it to check that the gates, the player and the finish are drawn where they're judged, and that a track shows except under a loose heap. They check the times, verdicts, winner and counts of grains that it gives, the scrolling, the order of the list, and that nothing is drawn in the color behind it, even in 16 colors.
-- **The keys and the play:** what each key does, spilling the heap, speeds and rides, the rivals and their classes, and that neither the book nor a key before the start changes a race on the same heap and class.
+- **The keys and the play:** what each key does, even an arrow that arrives in pieces, spilling the heap, speeds and rides, the rivals and their classes, and that neither the book nor a key before the start changes a race on the same heap and class.
 
 ## The code
 | In src/ | What it has |
@@ -63,5 +65,6 @@ The proofs stop short of these, which are only tested:
 | skier, pilot, run, race | How a skier moves, how a rival or the coach steers, one timed run, and the three heats |
 | book, book_file | The records, and the file that keeps them |
 | app, view, main | The screens, who has the skis, the keys and the terminal |
+| arrows | Arrow keys that arrive in pieces |
 | picture, scoreboard, cards | The drawing |
 | ending | The proof that every heat ends, which the game doesn't call |

@@ -1,7 +1,9 @@
 // What the screen shows, and what each key does.
+import screen_io { ScreenIo }
 import extra/term_ui as ui
 import extra/tui { Frame, Style }
 import ./app { App }
+import ./arrows
 import ./book_file { BookFile }
 import ./cards { Card }
 import ./picture
@@ -21,7 +23,18 @@ const min_rows = 20
 
 const scroll_rows = 4
 
-pub fn show(edit app: App, file: BookFile?) {
+// Runs the game on the terminal until it ends.
+pub fn play(edit app: App, file: BookFile?) -> ui.Ending {
+  with arrows.Arriving = arrows.Pieces.new(), ScreenIo = arrows.Joined {} {
+    ui.run(
+      edit app,
+      ui.Options { uses_mouse: false },
+      (edit draft, edit provider) => with ui.View = edit provider { show(edit draft, file) },
+    )
+  }
+}
+
+fn show(edit app: App, file: BookFile?) {
   // All three heats use one slope, so nothing else may start afresh.
   claim never uses App.new except [App.play_again, App.choose_class, App.open_chosen]
 

@@ -333,9 +333,7 @@ fn after_stall(start: Duration, stall: Duration) -> App {
   app.start_or_pause()
   stalls_at = Clock.monotonic() + start
   with ScreenIo = StallingTerminal { stalls_at, wakes_at: stalls_at + stall } {
-    _ = ui.run(edit app, (edit draft, edit provider) => with ui.View = edit provider {
-      show(edit draft, shelved())
-    })
+    _ = play(edit app, shelved())
   }
 
   app
@@ -407,11 +405,7 @@ fn Game.play(edit self, away: Duration, keys: [(Duration, Str)]) {
   }
 
   Stdin.after(at + 1ms, "q")
-  with ScreenIo = ShellTerminal { away } {
-    _ = ui.run(edit @app, (edit draft, edit provider) => with ui.View = edit provider {
-      show(edit draft, shelved())
-    })
-  }
+  with ScreenIo = ShellTerminal { away } { _ = play(edit @app, shelved()) }
 }
 
 // What the event loop has left on the terminal.
@@ -1332,4 +1326,34 @@ test "on any screen and with any gaps, an arrow in pieces and the next key do wh
   run_as_written()
   set_time_limit(120s)
   check_pieces(Game.at(stage).app, form, direction, gaps, next.sent)
+}
+
+test "the front of an arrow that never ends takes no other key, and no letter for long" {
+  run_as_written()
+  (wait, keys, shown) =
+    each((80ms, " ", "PAUSED"), (80ms, left, "/@/"), (80ms, "sD", `\@\`), (1300ms, "D", `\@\`))
+  var game = a_second_in()
+  game.play(away: 0s, keys: [(10ms, each("\x1b", "\x1b[", "\x1bO")), (wait, keys)])
+  expect drawn().contains(shown)
+}
+
+test "a paste presses no key, and still ends if there's a long gap in the mark that ends it" {
+  run_as_written()
+  (end, at) = ("\x1b[201~", each(1..6))
+  var game = on_heap_3()
+  game.play(away: 0s, keys: [(10ms, "\x1b[200~b" + end[..at]), (5s, end[at..] + "d")])
+  expect class_on(drawn()) == :ladle and game.app.screen == :title
+}
+
+test "an arrow is still joined if the game is busy between its pieces, as in a slow save" {
+  run_as_written()
+  Stdin.after(10ms, "s\x1b[")
+  Stdin.after(90ms, "B")
+  with ScreenIo = ShellTerminal { away: 0s } {
+    with arrows.Arriving = arrows.Pieces.new(), ScreenIo = arrows.Joined {} {
+      expect ScreenIo.read(100) == :bytes(copy "s".bytes)
+      _ = tasks.sleep(5s)
+      expect ScreenIo.read(100) == :bytes(copy down.bytes)
+    }
+  }
 }
