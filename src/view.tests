@@ -396,8 +396,8 @@ ShellTerminal is ScreenIo {
   }
 }
 
-// Runs the event loop, types each of the keys that long after the last, and then quits.
-fn Game.play(edit self, away: Duration, keys: [(Duration, Str)]) {
+// Types each of the keys that long after the last, and then quits.
+fn type_later(keys: [(Duration, Str)]) {
   var at = 0ms
   for (wait, text) in keys {
     at += wait
@@ -405,6 +405,11 @@ fn Game.play(edit self, away: Duration, keys: [(Duration, Str)]) {
   }
 
   Stdin.after(at + 1ms, "q")
+}
+
+// Runs the event loop on those keys.
+fn Game.play(edit self, away: Duration, keys: [(Duration, Str)]) {
+  type_later(keys)
   with ScreenIo = ShellTerminal { away } { _ = play(edit @app, shelved()) }
 }
 
@@ -1356,4 +1361,68 @@ test "an arrow is still joined if the game is busy between its pieces, as in a s
       expect ScreenIo.read(100) == :bytes(copy down.bytes)
     }
   }
+}
+
+// What a frozen terminal still takes before it holds the game up.
+type Buffer { room: Int }
+
+fn Buffer.fits(edit self, size: Size) -> Bool {
+  @room -= size
+  @room >= 0
+}
+
+shared port Buffered = Buffer { fits }
+
+// This is about a quarter of a second of a heat.
+const pty_bytes = 20_000
+
+// Unlike a StallingTerminal, this has a buffer, and its player goes on typing.
+type FrozenTerminal { freezes_at: MonotonicTime, wakes_at: MonotonicTime }
+
+FrozenTerminal is ScreenIo {
+  forward size, is_full_screen, hold, release, write, read, wait_for_resize, suspend
+
+  fn palette(self) -> colors.ColorSupport { :ansi16 }
+
+  fn draw(self, text: Str) -> ScreenIo.draw {
+    now = Clock.monotonic()
+    if @freezes_at <= now < @wakes_at and not Buffered.fits(text.size) {
+      if tasks.sleep(@wakes_at - now) is not :woke { return :canceled }
+    }
+
+    ScreenIo.draw(text)
+  }
+}
+
+// Runs the event loop on a terminal that freezes after the first frame, and wakes at `stall`.
+fn Game.play_frozen(edit self, stall: Duration, room: Int, keys: [(Duration, Str)]) {
+  type_later(keys)
+  now = Clock.monotonic()
+  with ScreenIo = ShellTerminal { away: 0s }, Buffered = Buffer { room } {
+    with ScreenIo = FrozenTerminal { freezes_at: now + 1ms, wakes_at: now + stall } {
+      _ = play(edit @app, shelved())
+    }
+  }
+}
+
+test "Space on a frozen screen doesn't set the race going" {
+  run_as_written()
+  set_time_limit(120s)
+  cases: List<(Duration, List<(Duration, Str)>)> = [
+    (2s, [(1s, " ")]),
+    (2s, [(100ms, " ")]),
+    (2s, [(300ms, " ")]),
+    (2s, [(1s, " "), (300ms, " ")]),
+    (2s, [(1s, " "), (300ms, " "), (300ms, " ")]),
+    (2s, [(1200ms, " "), (300ms, "d")]),
+    (10s, [(9s, " ")]),
+  ]
+  (stall, keys) = each(cases)
+  var game = a_second_in()
+  game.play_frozen(stall, each(pty_bytes, 0), keys + [(7s, "")])
+  expect last_line(drawn()).starts_with("PAUSED")
+  expect game.app.race.player().run.time <= 130 and game.app.race.player().run.verdicts == []
+
+  _ = game.press(" ")
+  expect heat_on(game.finish_heat()).contains("You 18.95 +18")
 }
