@@ -1426,3 +1426,46 @@ test "Space on a frozen screen doesn't set the race going" {
   _ = game.press(" ")
   expect heat_on(game.finish_heat()).contains("You 18.95 +18")
 }
+
+// Presses Space at those moments of a stall, and once more half a second after it. The race has to
+// wait for that last press, and then carry on. All the times are in milliseconds.
+fn check_presses(app: App, stall: Int, room: Int, moments: [Int]) {
+  var keys = List<(Duration, Str)>(), last = 0
+  for moment in moments.sorted() + [stall + 500] {
+    keys.push((Duration.from_ms(moment - last), " "))
+    last = moment
+  }
+
+  var game = Game { app, session: ui.Session.new((80, 24)) }
+  game.play_frozen(Duration.from_ms(stall), room, keys)
+  expect game.app.screen == :racing and game.app.race.player().run.time <= 130
+}
+
+test "a stalled race waits for a Space after the terminal wakes, whichever were pressed before" {
+  run_as_written()
+  set_time_limit(120s)
+  (app, room) = (a_second_in().app, each(0, pty_bytes))
+  moments = [30, 120, 420, 1000, 1700, 1999]
+  for chosen in 0..1 << moments.size {
+    var pressed = List<Int>()
+    for i, moment in moments {
+      if (chosen >> i) % 2 == 1 { pressed.push(moment) }
+    }
+
+    check_presses(app, 2000, room, pressed)
+  }
+}
+
+type LongStall = Int where 800 <= it <= 20_000
+type Room = Int where 0 <= it <= pty_bytes
+type Percent = Int where 1 <= it <= 100
+
+test "a stalled race waits for that Space after a stall of any length, with any presses in it" (
+  stall: LongStall,
+  room: Room,
+  presses: List<Percent>,
+) {
+  run_as_written()
+  set_time_limit(120s)
+  check_presses(a_second_in().app, stall, room, presses.map(percent => stall * percent / 100))
+}
