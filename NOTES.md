@@ -19,6 +19,7 @@
 13. **The coach can do nothing that I couldn't do with the keys.**
 14. **The coach has no effect on a race in which I never press `c`.**
 15. **An arrow never does what another key does,** with gaps of up to a second inside it.
+16. **A race that a stall has paused stays paused until I press Space on a terminal that's awake.**
 
 ## Other rules
 - A pile has eight neighbors, and may stand 8 grains above each. One that topples sheds 2 grains to each neighbor that's more than 6 below it.
@@ -41,6 +42,8 @@
 - A heat ends when everyone is down and the last slide has stopped. Slides run faster once everyone is down.
 - Times are counted in the game's ticks, to a hundredth of a second, so a slow terminal costs no time. Equal totals share a place.
 - The race pauses if the terminal becomes too small, or if it stalls and holds a tick up for 0.4 seconds.
+- During a stall and for 0.3 seconds after it, Space doesn't carry on, and a heat that it starts is paused.
+- A pause by Space is followed by 32 KB that draw nothing, to find out whether the terminal has frozen. Nothing is sent later in a pause. So a stall that begins then is noticed only after Space has carried on, and pauses the race as any other does.
 - Ctrl-Z gives the player their shell, with the terminal put back. A heat comes back paused just where it was, until Space is pressed, even in the countdown or the wait after the player's finish. Every other screen comes back as it was.
 - A heap's number is from 0 to 4,294,967,295. A rematch spills that heap afresh, and a new heap is the next number, or 0 after the last.
 - A record has the player's total, place and splits. It's saved as the final results come up, win or lose, if the race wasn't coached and beats what's in the book at that moment. An equal total leaves the old record, and a race that's quit sooner leaves nothing. Nothing else is saved.

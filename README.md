@@ -7,7 +7,9 @@ A terminal game. Race three other tiny skiers down a heap of spilled sugar. Ever
     tmp/main 3              # heap 3, which always starts out the same
     tmp/main --book FILE    # keep the records in FILE
 
-It needs a terminal of at least 80 by 20, and looks best in full color. The race pauses if the terminal stalls, but over a network a stall is noticed late, once the buffers on the way are full, so the race may run on for a while first.
+It needs a terminal of at least 80 by 20, and looks best in full color.
+
+The race pauses if the terminal stalls, and stays paused however often you press Space on the frozen screen. Press it again once the terminal has been awake for a moment. A stall is noticed only when the buffers on the way are full. Over a network they can hide it, and then the race runs on, and Space pauses it or carries on as usual.
 
 | Key | What it does |
 |-|-|
@@ -56,7 +58,7 @@ The game's own indexes and arithmetic are all proved to be in range. Setting up,
 The proofs stop short of these, which are only tested:
 - **The book's file.** That a save keeps the records already in the file isn't proved. Tests check it, even through a kill, a power cut and other games' saves. They also check that the save comes with the final results, and that a damaged book is noticed and left alone. slow/save.py saves whole races with the built program, which takes too long for the gate.
 - **The screen.** Tests read it to check that the gates, the player and the finish are drawn where they're judged, and that a track shows except under a loose heap. They check the times, verdicts, winner and counts of grains that it gives, the scrolling, the order of the list, and that nothing is drawn in the color behind it, even in 16 colors.
-- **The keys and the play:** what each key does, even an arrow that arrives in pieces, spilling the heap, speeds and rides, the rivals and their classes, and that neither the book nor a key before the start changes a race on the same heap and class.
+- **The keys and the play:** what each key does, even an arrow that arrives in pieces or Space on a frozen screen, spilling the heap, speeds and rides, the rivals and their classes, and that neither the book nor a key before the start changes a race on the same heap and class.
 
 ## The code
 | In src/ | What it has |
@@ -65,6 +67,6 @@ The proofs stop short of these, which are only tested:
 | skier, pilot, run, race | How a skier moves, how a rival or the coach steers, one timed run, and the three heats |
 | book, book_file | The records, and the file that keeps them |
 | app, view, main | The screens, who has the skis, the keys and the terminal |
-| arrows | Arrow keys that arrive in pieces |
+| arrows, stalls | Arrow keys that arrive in pieces, and a terminal that stops taking output |
 | picture, scoreboard, cards | The drawing |
 | ending | The proof that every heat ends, which the game doesn't call |

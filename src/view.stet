@@ -9,13 +9,9 @@ import ./cards { Card }
 import ./picture
 import ./run { tick_time }
 import ./scoreboard
+import ./stalls { Stalls, longest_stall }
 
 const tick = 10ms * tick_time
-
-// The event loop waits only half a second for a terminal that has stopped taking output, and then
-// lets the ticks go on unseen. So the race pauses once a tick has been held up for nearly that
-// long.
-const longest_stall = 400ms
 
 // A smaller screen would hide the next gate.
 const min_columns = 80
@@ -26,11 +22,13 @@ const scroll_rows = 4
 // Runs the game on the terminal until it ends.
 pub fn play(edit app: App, file: BookFile?) -> ui.Ending {
   with arrows.Arriving = arrows.Pieces.new(), ScreenIo = arrows.Joined {} {
-    ui.run(
-      edit app,
-      ui.Options { uses_mouse: false },
-      (edit draft, edit provider) => with ui.View = edit provider { show(edit draft, file) },
-    )
+    with Stalls = stalls.Watch.new(), ScreenIo = stalls.Watched {} {
+      ui.run(
+        edit app,
+        ui.Options { uses_mouse: false },
+        (edit draft, edit provider) => with ui.View = edit provider { show(edit draft, file) },
+      )
+    }
   }
 }
 
@@ -39,6 +37,9 @@ fn show(edit app: App, file: BookFile?) {
   claim never uses App.new except [App.play_again, App.choose_class, App.open_chosen]
 
   keep_book(edit app, file)
+
+  // This undoes a Space that was pressed on a frozen screen, before it leads to a frame or a tick.
+  if Stalls.is_stalled() { app.pause() }
 
   // The key is passed on to the event loop, which suspends the program.
   ui.intercept_keys(event => {
@@ -57,7 +58,11 @@ fn show(edit app: App, file: BookFile?) {
   })
 
   // Each tick renames the first of these timers, which restarts it.
-  if app.screen is :racing and ui.after("stall {app.race.ticks}", longest_stall) { app.pause() }
+  if app.screen is :racing and ui.after("stall {app.race.ticks}", longest_stall) {
+    Stalls.note_stall()
+    app.pause()
+  }
+
   if app.screen is :racing and ui.every("tick", tick) { app.tick() }
   if is_pressed('q') { ui.quit() }
 }
@@ -82,7 +87,13 @@ fn is_pressed(letter: Char) -> Bool {
 }
 
 fn handle_keys(edit app: App, picture_rows: Size) {
-  if ui.is_pressed(:char(' ')) { app.start_or_pause() }
+  if ui.is_pressed(:char(' ')) {
+    app.start_or_pause()
+
+    // The player may have paused because the screen has just frozen.
+    Stalls.set_probe(app.screen is :paused)
+  }
+
   if ui.is_pressed(:left) or is_pressed('a') {
     if app.screen is :racing { app.steer(:left) } else { app.choose_class(is_harder: false) }
   }

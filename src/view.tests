@@ -12,6 +12,7 @@ import ./races { Line, skied }
 
 with Log = FakeLog.new(),
   Fs, Disk, FileInfo, FileControl = FakeDisk.new(),
+  Stalls = stalls.Watch.new(),
   Stdin = FakeStdin { input: [], stays_open: true },
   Stdout, Console = FakeStdout.new()
 
@@ -39,6 +40,12 @@ fn Game.screen(edit self) -> Text {
 fn Game.press(edit self, keys: Str) -> Text {
   @session.send_keys(keys)
   @screen()
+}
+
+// Presses Space to end a pause, after the half second in which a stall may have it ignored.
+fn Game.carry_on(edit self) {
+  _ = tasks.sleep(500ms)
+  expect not @press(" ").contains("PAUSED")
 }
 
 fn Game.wait(edit self, ticks: Int) {
@@ -96,11 +103,11 @@ test "the clock keeps real time, and a terminal that stalls costs none" {
   expect game.screen().contains("PAUSED") and game.app.race.player().run.time == start + 100
 
   // It may stall again before the next tick.
-  _ = game.press(" ")
+  game.carry_on()
   game.session.advance(400ms)
   expect game.screen().contains("PAUSED") and game.app.race.player().run.time == start + 100
 
-  _ = game.press(" ")
+  game.carry_on()
   game.session.advance(399ms)
   expect not game.screen().contains("PAUSED") and game.app.race.player().run.time == start + 105
 }
@@ -1140,7 +1147,7 @@ test "the coach stays through any pause, in which c and the steering keys do not
     expect game.press(key).contains("PAUSED") and game.screen().contains("Coach steering")
   }
 
-  _ = game.press(" ")
+  game.carry_on()
   expect heat_on(game.finish_heat()) == coached_heat
 }
 
@@ -1468,4 +1475,44 @@ test "a stalled race waits for that Space after a stall of any length, with any 
   run_as_written()
   set_time_limit(120s)
   check_presses(a_second_in().app, stall, room, presses.map(percent => stall * percent / 100))
+}
+
+test "q during a stall quits, as soon as the terminal can be put back" {
+  run_as_written()
+  var game = a_second_in()
+  start = Clock.monotonic()
+  game.play_frozen(2s, each(0, pty_bytes), [(100ms, each("", " ")), (1s, " ")])
+  expect game.app.screen == :paused and Clock.monotonic() - start < 2100ms
+}
+
+test "on a terminal that's awake, Space carries on at once, and the probe doesn't show" {
+  run_as_written()
+  var game = Game.at(:skiing)
+  game.play(away: 0s, keys: [(10ms, " "), (10ms, " ")])
+  expect game.app.screen == :racing
+
+  game.play(away: 0s, keys: [(10ms, " ")])
+  expect game.app.screen == :paused and drawn().trim_end() == game.screen().trim_end()
+}
+
+// This takes 20 KB a second. So a frame isn't a stall, but a probe in one piece would be.
+type SlowTerminal {}
+
+SlowTerminal is ScreenIo {
+  forward size, palette, is_full_screen, hold, release, write, read, wait_for_resize, suspend
+
+  fn draw(self, text: Str) -> ScreenIo.draw {
+    if tasks.sleep(50us * text.size) is :woke { ScreenIo.draw(text) } else { :canceled }
+  }
+}
+
+test "a terminal that's only slow isn't taken for a frozen one in a pause" {
+  run_as_written()
+  var game = a_second_in()
+  type_later([(10ms, " "), (1s, " "), (2s, "")])
+  with ScreenIo = ShellTerminal { away: 0s } {
+    with ScreenIo = SlowTerminal {} { _ = play(edit game.app, shelved()) }
+  }
+
+  expect game.app.screen == :racing and game.app.race.player().run.time > 130
 }
