@@ -1,21 +1,34 @@
 """Runs the built program, PROGRAM, on a terminal of its own, for the scripts about the book."""
+import json
 import os
 import pty
 import select
 import subprocess
 import termios
 import time
+import zlib
+
+
+def book_text(records):
+    body = json.dumps({"records": records})
+    return f"{body}\n{zlib.crc32(body.encode()):08x}\n"
+
+
+BOOK_OF_99 = book_text(
+    [[{"heap": 3, "class": "tablespoon"}, {"total": 9900, "place": 4, "splits": []}]]
+)
 
 
 class Game:
-    def __init__(self, *arguments, home):
+    def __init__(self, *arguments, home, **variables):
         self.terminal, other_end = pty.openpty()
         termios.tcsetwinsize(other_end, (20, 80))
         self.process = subprocess.Popen(
             [os.environ["PROGRAM"], *arguments],
             stdin=other_end,
             stdout=other_end,
-            env={"HOME": home, "TERM": "xterm", "LANG": "C.UTF-8"},
+            stderr=subprocess.PIPE,
+            env={"HOME": home, "TERM": "xterm", "LANG": "C.UTF-8", **variables},
         )
         os.close(other_end)
 
@@ -33,6 +46,12 @@ class Game:
                 return
             keys = ""
         raise SystemExit(f"it didn't show {text}")
+
+    def quit(self):
+        """Checks that the game ends well, and has printed nothing."""
+        os.write(self.terminal, b"q")
+        _, printed = self.process.communicate(timeout=30)
+        assert (self.process.returncode, printed) == (0, b""), printed
 
     def __enter__(self):
         return self

@@ -1,22 +1,19 @@
 #!/usr/bin/env python3
 """Goes through a book of 1,000 records, in the usual place, with the built program."""
-import json
 import pathlib
 import tempfile
-import zlib
 
-from game import Game
+from game import Game, book_text
 
 records = [
     [{"heap": heap, "class": "ladle"}, {"total": 6000 + heap, "place": 2, "splits": [100] * 39}]
     for heap in range(1000)
 ]
-body = json.dumps({"records": records})
 
 with tempfile.TemporaryDirectory() as home:
     book = pathlib.Path(home, ".local/share/sugar-bowl-slalom/records")
     book.parent.mkdir(parents=True)
-    book.write_text(f"{body}\n{zlib.crc32(body.encode()):08x}\n")
+    book.write_text(book_text(records))
 
     with Game("3", home=home) as game:
         game.wait_for("No record yet")
