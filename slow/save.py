@@ -16,13 +16,8 @@ from game import Game
 def ski(home, arguments, keys, total):
     with Game("3", *arguments, home=home) as game:
         game.wait_for("No record yet")
-        screen = game.press(keys)
-        for _ in range(600):
-            if "rematch" in screen:
-                break
-            is_waiting = any(f"Space {word}" in screen for word in ["start", "next", "carry"])
-            game.press(" " if is_waiting else "")
-            screen = game.press("")
+        game.press(keys)
+        screen = game.ski()
         assert "First record" in screen and total in screen, screen
 
 

@@ -47,6 +47,16 @@ class Game:
             keys = ""
         raise SystemExit(f"it didn't show {text}")
 
+    def ski(self):
+        """Skis three heats with no steering, and returns the final results."""
+        for _ in range(600):
+            screen = self.press("")
+            if "rematch" in screen:
+                return screen
+            if any(f"Space {word}" in screen for word in ["start", "next", "carry"]):
+                self.press(" ")
+        raise SystemExit("the race didn't end")
+
     def quit(self):
         """Checks that the game ends well, and has printed nothing."""
         os.write(self.terminal, b"q")
