@@ -1,6 +1,7 @@
 # Notes
 
 ## Open questions about the spec
+- Should a save make the folder that a link leads to, as rule 17 suggests? It doesn't. The folder may be on a disk that isn't mounted, and the limits that keep the game from my other files don't let it follow such a link.
 - Should a race that the coach skied part of set a record? It doesn't. A coached heat "counts like any other" toward the race's results, but rule 9 says that a record is a whole race that I skied, and a coach's time would replace mine for good.
 
 ## Rules that must always hold
@@ -20,6 +21,7 @@
 14. **The coach has no effect on a race in which I never press `c`.**
 15. **An arrow never does what another key does,** with gaps of up to a second inside it.
 16. **A race that a stall has paused stays paused until I press Space on a terminal that's awake.**
+17. **A book behind a link is read, saved and protected just as any other book is.** The link stays in place.
 
 ## Other rules
 - A pile has eight neighbors, and may stand 8 grains above each. One that topples sheds 2 grains to each neighbor that's more than 6 below it.
@@ -51,5 +53,6 @@
 - The book is read each time a title card or the list comes up, and when heat 1 starts. A card or a list that's already up doesn't change when another game sets a record.
 - The list opens from the title card or the final results, with the most recently set record first. The chosen row has a `>`, and is highlighted from border to border. Choosing stops at the ends. Only ↑, ↓, Enter, `b` and quitting work there.
 - A missing book is empty, and is made with its folders at the first record. One that has been changed by hand counts as damaged, and so does an empty file. With no home folder and no `--book`, the book counts as unreadable.
+- A link to a missing book gets one at the first record, if the folder that it leads to is there. If not, the record isn't saved.
 - A race that started without a readable book is still saved, if the book can be read by its end.
 - A save waits up to 5 seconds for another game's. If it fails, the results say "Record not saved", and it isn't tried again.

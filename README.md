@@ -35,7 +35,7 @@ The rivals come in three classes. Teaspoon is the easiest to beat, the game open
 
 The book keeps your lowest combined time for each heap and class, and is saved as the final results come up. When you race against a record, the panel compares your time with it at every gate and finish: green `-2.05` is ahead, and red `+2.05` is behind.
 
-The book is the file `~/.local/share/sugar-bowl-slalom/records`, or `$XDG_DATA_HOME/sugar-bowl-slalom/records` if that variable is set. Several games can share it. It ends in a checksum, so don't edit it. If the game says "Can't read the record book", it leaves the file alone. Move that away to start a new book.
+The book is the file `~/.local/share/sugar-bowl-slalom/records`, or `$XDG_DATA_HOME/sugar-bowl-slalom/records` if that variable is set. It may be a symbolic link to a file elsewhere, which is then read and saved through the link. Several games can share it. It ends in a checksum, so don't edit it. If the game says "Can't read the record book", it leaves the file alone. Move that away to start a new book.
 
 ## What's proved
 - **No grain is lost or made.** The grains on the slope and those counted off the table always add up to what was spilled.
@@ -56,7 +56,7 @@ The book is the file `~/.local/share/sugar-bowl-slalom/records`, or `$XDG_DATA_H
 The game's own indexes and arithmetic are all proved to be in range. Setting up, saving and drawing aren't proved never to crash, since they call libraries, and check a few assumptions as they run.
 
 The proofs stop short of these, which are only tested:
-- **The book's file.** That a save keeps the records already in the file isn't proved. Tests check it, even through a kill, a power cut and other games' saves. They also check that the save comes with the final results, and that a damaged book is noticed and left alone. slow/save.py saves whole races with the built program, which takes too long for the gate.
+- **The book's file.** That a save keeps the records already in the file isn't proved. Tests check it, even through a kill, a power cut and other games' saves. They also check that the save comes with the final results, and that a damaged book is noticed and left alone. slow/save.py and slow/link.py save whole races with the built program, directly and through links, which takes too long for the gate.
 - **The screen.** Tests read it to check that the gates, the player and the finish are drawn where they're judged, and that a track shows except under a loose heap. They check the times, verdicts, winner and counts of grains that it gives, the scrolling, the order of the list, and that nothing is drawn in the color behind it, even in 16 colors.
 - **The keys and the play:** what each key does, even an arrow that arrives in pieces or Space on a frozen screen, spilling the heap, speeds and rides, the rivals and their classes, and that neither the book nor a key before the start changes a race on the same heap and class.
 
