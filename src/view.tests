@@ -1516,3 +1516,50 @@ test "a terminal that's only slow isn't taken for a frozen one in a pause" {
 
   expect game.app.screen == :racing and game.app.race.player().run.time > 130
 }
+
+const coached_note = "No record: coached"
+
+// The last line of the panel, on the smallest screen.
+fn coach_line(screen: Str) -> Text {
+  line = screen.lines()[18]
+  copy line[hill_lines(line)[0].size..].trim()
+}
+
+test "from the coach's finish until the next title card, the panel says that there's no record" {
+  var game = against_99()
+  saved = io.read(shelved().path)
+  _ = game.press(" c")
+  while not game.app.is_race_over() {
+    if game.app.screen is :results {
+      expect coach_line(game.screen()) == coached_note and game.screen().contains("You    20.87  ")
+      _ = game.press(" ")
+    }
+
+    is_steered = game.app.race.heat == 1 and not game.app.race.player().run.is_finished()
+    expect coach_line(game.screen()) == if is_steered { "Coach steering" } else { coached_note }
+    for _ in 0..20 { game.app.tick() }
+  }
+
+  results = game.screen()
+  expect totals_on(results).contains("You 83.37") and results.contains(no_record)
+  expect coach_line(results) == coached_note and io.read(shelved().path) == saved
+  expect coach_line(game.press("b")) == coached_note and coach_line(game.press("br")) == ""
+}
+
+test "after a slip onto c, the panel says at once that there's no record, even in a pause" {
+  var game = a_second_in()
+  _ = game.press("c")
+  game.ski_until(110)
+  expect coach_line(game.press("c")) == coached_note and coach_line(game.press(" ")) == coached_note
+}
+
+test "after c twice in the countdown, the panel has no warning and the record is set" {
+  var game = against_99()
+  _ = game.press(" cc")
+  while not game.app.is_race_over() {
+    expect coach_line(game.press(if game.app.screen is :results { " " } else { "" })) == ""
+    for _ in 0..20 { game.app.tick() }
+  }
+
+  expect coach_line(game.screen()) == "" and game.screen().contains("New record by 0.82")
+}
