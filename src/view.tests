@@ -1563,3 +1563,40 @@ test "after c twice in the countdown, the panel has no warning and the record is
 
   expect coach_line(game.screen()) == "" and game.screen().contains("New record by 0.82")
 }
+
+table Move | keys: Str | ticks: Int {
+  coach    | "c"       | 0
+  space    | " "       | 0
+  steer    | "a"       | 0
+  look     | "w"       | 0
+  list     | "b"       | 0
+  rematch  | "r"       | 0
+  tick     | ""        | 1
+  ski      | ""        | 60
+  finish   | ""        | 1000
+}
+
+// The race starts with the coach, so that most are coached.
+test "the panel warns just when the clock has run under the coach, and the results agree" (
+  moves: [Move; 16],
+) {
+  set_time_limit(120s)
+  var game = on_heap_3(), screen = game.press(" c"), has_run = false
+  for move in moves[..] + [:space, :finish, :space, :finish, :space, :finish] {
+    clock = game.app.race.player().run.time
+    for _ in 0..move.ticks { game.app.tick() }
+    if coach_line(screen) == "Coach steering" and game.app.race.player().run.time > clock {
+      has_run = true
+    }
+
+    screen = game.press(move.keys)
+    if game.app.screen is :title { has_run = false }
+    if game.app.is_coach_steering() {
+      expect coach_line(screen) == "Coach steering"
+    } else {
+      expect coach_line(screen) == if has_run { coached_note } else { "" }
+    }
+
+    if screen.contains("rematch") { expect screen.contains(no_record) == has_run }
+  }
+}
