@@ -2,7 +2,6 @@
 
 ## Open questions about the spec
 - Should a save make the folder that a link leads to, as rule 17 suggests? It doesn't. The folder may be on a disk that isn't mounted, and the limits that keep the game from my other files don't let it follow such a link.
-- Should a race that the coach skied part of set a record? It doesn't. A coached heat "counts like any other" toward the race's results, but rule 9 says that a record is a whole race that I skied, and a coach's time would replace mine for good.
 
 ## Rules that must always hold
 1. **No grain is lost or made.** Every grain is on the slope, or has been counted off the table.
@@ -36,6 +35,7 @@
 - The coach steers as a rival does, with 0.10 seconds between keys, and aims 0 cells off. Its keys land between ticks, as the player's do. It stays through any pause, and leaves at the player's finish. The clock, gates, penalties, splits and results go on as usual.
 - The panel says "Coach steering" while the coach has the skis, even in a pause. The line of keys has "c coach" whenever it has the steering keys, so not in a pause.
 - A race is coached once the player's clock has run while the coach had the skis, in any heat. Its final results say "No record, since the coach steered", and the book isn't touched. Taking the skis back before the start doesn't make it coached.
+- Once a race is coached, the line for "Coach steering" says "No record: coached" whenever the coach doesn't have the skis. That lasts through pauses, results, later heats and the list, until the next title card.
 - The game opens on Tablespoon. Choosing a class stops at the ends, and `r` and `n` keep it.
 - `b`, ← and → do nothing while the player looks over the slope.
 - An arrow that arrives in pieces acts as its last one comes. For a little over a second after Esc and `[` or `O`, which is also how Alt-[ and Alt-O are sent, a capital or `a` to `d` is taken for the end of such a key. Any other key acts as usual.

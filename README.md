@@ -28,7 +28,7 @@ An arrow key is sent as several bytes, and still works if an uneven connection p
 You are `|@|`. White sugar is gentle, and blue is steep, fast and ready to slide. Gold `▒▒` is sliding: stay just ahead of it for a ride, or turn hard to get off. Loose heaps `∴` slow you down and cover any track, `‿` is where sugar has been scoured away, and `·` is a pile that's about to topple.
 
 ## The coach
-To see how the gates should be skied, press `c` at any time from a heat's countdown to your finish. The panel says "Coach steering" until you finish, press `c` again or steer. The heat counts toward the race like any other. But a record is a race that you skied yourself, so a race sets none if your clock ran while the coach had the skis.
+To see how the gates should be skied, press `c` at any time from a heat's countdown to your finish. The panel says "Coach steering" until you finish, press `c` again or steer. The heat counts toward the race like any other. But a record is a race that you skied yourself, so a race sets none if your clock ran while the coach had the skis. For the rest of that race, the panel says "No record: coached" whenever the coach isn't steering.
 
 ## Classes and records
 The rivals come in three classes. Teaspoon is the easiest to beat, the game opens on Tablespoon, and Ladle is the hardest.

@@ -65,6 +65,7 @@ pub fn draw(
   gap: Gap? = none,
   has_started: Bool = true,
   is_coach_steering: Bool = false,
+  is_coached: Bool = false,
 ) -> Frame {
   var frame = Frame.new((columns, rows))
   frame.put(0, 0, "SUGAR BOWL SLALOM", bold)
@@ -97,7 +98,12 @@ pub fn draw(
   frame.put(0, 14, "Grains", faint)
   draw_pair(edit frame, 15, "On slope", slope.grains().with_commas(), Style {})
   draw_pair(edit frame, 16, "Off table", slope.off_table.with_commas(), Style {})
-  if is_coach_steering { frame.put(0, 18, "Coach steering", gold) }
+  if is_coach_steering {
+    frame.put(0, 18, "Coach steering", gold)
+  } else if is_coached {
+    frame.put(0, 18, "No record: coached", gold)
+  }
+
   frame
 }
 

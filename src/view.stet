@@ -164,6 +164,7 @@ fn draw(edit frame: Frame, app: App) {
       app.gap(),
       app.has_started(),
       app.is_coach_steering(),
+      app.is_coached,
     ),
   )
   frame.put(left + 1, frame.rows - 1, key_help(app), Style { bold: app.screen is not :racing })

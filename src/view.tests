@@ -1179,7 +1179,8 @@ test "the coach's line on the panel and its key fit the smallest screen, and hid
   while not game.app.race.player().run.is_finished() {
     (alone, coached) = (game.press("c"), game.press("c"))
     expect coached.contains("Coach steering") and not alone.contains("Coach steering")
-    expect coached.replace(" Coach steering", "").lines().map(line => line.trim_end())
+    note = if game.app.race.player().run.time > 0 { coached_note } else { "" }
+    expect coached.replace("Coach steering", note).lines().map(line => line.trim_end())
       == alone.lines()
     expect last_line(coached) == "← → turn   ↓ point straight down   c coach   Space pause   q quit"
     if coached.contains("Riding the slide!") and coached.contains("Split") { was_panel_full = true }
