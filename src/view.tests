@@ -1601,3 +1601,35 @@ test "the panel warns just when the clock has run under the coach, and the resul
     if screen.contains("rematch") { expect screen.contains(no_record) == has_run }
   }
 }
+
+// The style on a terminal that shows each bright background as the plain one.
+fn with_8_backgrounds(style: Style) -> Style {
+  match style.background {
+    :numbered(bright) if 8 <= bright < 16 => Style { ..style, background: basic_colors[bright - 8] }
+    else => style
+  }
+}
+
+test "with only 8 background colors, nothing is hidden from the title card to a heat's results" {
+  run_as_written()
+  set_time_limit(120s)
+  var game = against_99(), has_seen_heap = false
+  loop {
+    // This terminal has 16 colors, and doesn't freeze.
+    Stdout.out.clear()
+    game.play_frozen(0s, 0, [])
+    var terminal = tui.Pane.new(80, 24, 0)
+    _ = terminal.push(Stdout.out)
+    for part in terminal.frame(0).runs().flat_map(line => line) {
+      style = with_8_backgrounds(part.style)
+      expect part.text.is_blank() or not is_invisible(style)
+      if part.text.contains("∴") and style.background is :blue { has_seen_heap = true }
+    }
+
+    if game.app.screen is :results { break }
+    if game.app.screen is :title { _ = game.press(" c") }
+    for _ in 0..5 { game.app.tick() }
+  }
+
+  expect has_seen_heap
+}
