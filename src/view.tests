@@ -553,11 +553,13 @@ fn styled_text(app: App, palette: colors.ColorSupport) -> List<tui.Run> {
   terminal.frame(0).runs().flat_map(line => line.filter(part => not part.text.is_blank()))
 }
 
-// The text that a terminal with those colors would show in the color of its background.
+// The text that a terminal with those colors may show in the color of its background.
 fn invisible_text(app: App, palette: colors.ColorSupport) -> List<Text> {
   runs = styled_text(app, palette)
   expect runs.any(part => part.text.contains("@") and part.style.background is not :usual)
-  runs.filter(part => is_invisible(part.style)).map(part => part.text)
+  runs
+    .filter(part => is_invisible(part.style) or is_invisible(with_8_backgrounds(part.style)))
+    .map(part => part.text)
 }
 
 // Many terminals show bold text in the bright form of these colors, which is numbered 8 higher.
@@ -571,6 +573,14 @@ const basic_colors: List<tui.Color> = [
   :cyan,
   :white,
 ]
+
+// The style on a terminal that shows each bright background as the plain one.
+fn with_8_backgrounds(style: Style) -> Style {
+  match style.background {
+    :numbered(bright) if 8 <= bright < 16 => Style { ..style, background: basic_colors[bright - 8] }
+    else => style
+  }
+}
 
 fn is_invisible(style: Style) -> Bool {
   bright = basic_colors.find(style.color).map(number => tui.Color.numbered(u8(number + 8)))
@@ -1599,14 +1609,6 @@ test "the panel warns just when the clock has run under the coach, and the resul
     }
 
     if screen.contains("rematch") { expect screen.contains(no_record) == has_run }
-  }
-}
-
-// The style on a terminal that shows each bright background as the plain one.
-fn with_8_backgrounds(style: Style) -> Style {
-  match style.background {
-    :numbered(bright) if 8 <= bright < 16 => Style { ..style, background: basic_colors[bright - 8] }
-    else => style
   }
 }
 
