@@ -40,6 +40,7 @@
 - `b`, ← and → do nothing while the player looks over the slope.
 - An arrow that arrives in pieces acts as its last one comes. For a little over a second after Esc and `[` or `O`, which is also how Alt-[ and Alt-O are sent, a capital or `a` to `d` is taken for the end of such a key. Any other key acts as usual.
 - Every skier has a solid badge in their own color. No countdown shows before heat 1 starts. Everything fits 80 by 20, and can be read in 16 colors.
+- In 16 colors, `∴`, `‿`, `·` and tracks are white on steep sugar and blue on gentle sugar, so that they show even where bright backgrounds are plain.
 - Skiers start 0.7 seconds apart, each with their own clock, and pass through one another. After the first heat, the leader starts last.
 - A heat ends when everyone is down and the last slide has stopped. Slides run faster once everyone is down.
 - Times are counted in the game's ticks, to a hundredth of a second, so a slow terminal costs no time. Equal totals share a place.

@@ -1,5 +1,6 @@
 // Draws the hill from above, with the top of the heap at the top. A cell is two characters wide.
 // Whatever matters has a shape as well as a color, so the game can be played without colors.
+import colors { ColorSupport }
 import extra/tui { Color, Frame, Style }
 import ./gates { Gate, Verdict, finish_row }
 import ./hill { Hill }
@@ -71,13 +72,19 @@ pub fn scrolled(focus: Row, down: Scroll, rows: Size) -> Row {
   (top_row(focus, rows) + rows / 3 + down).clamp(0, length - 1)
 }
 
+type Shade = Int where 0 <= it <= allowed_step
+
+fn shade_of(hill: Hill, cell: Cell) -> Shade {
+  (hill.slope.drop(cell, 0, 1) - 1).clamp(0, allowed_step)
+}
+
 // Level sugar is white, and it turns blue as it steepens. Moving sugar is gold.
 fn ground(hill: Hill, cell: Cell) -> Color {
   match hill.mark(cell) {
     :sliding => :rgb(245, 165, 30)
     :settling => :rgb(255, 205, 95)
     :bare | :track(_) => {
-      shade = (hill.slope.drop(cell, 0, 1) - 1).clamp(0, allowed_step)
+      shade = shade_of(hill, cell)
       :rgb(u8(255 - 8 * shade), u8(253 - 7 * shade), u8(250 - shade))
     }
   }
@@ -98,12 +105,20 @@ fn texture(hill: Hill, cell: Cell) -> Str {
   }
 }
 
-fn draw_sugar(edit frame: Frame, hill: Hill, row: Row, line: Int) {
+// In 16 colors a shadow is blue, and sugar is bright blue from this shade on. Some terminals show a
+// bright background as the plain one, so a shadow can't be seen there.
+const first_blue_shade = 5
+
+fn texture_color(hill: Hill, cell: Cell, palette: ColorSupport) -> Color {
+  if hill.mark(cell) is :sliding | :settling { return white }
+  if palette is :ansi16 and shade_of(hill, cell) >= first_blue_shade { white } else { shadow }
+}
+
+fn draw_sugar(edit frame: Frame, hill: Hill, row: Row, line: Int, palette: ColorSupport) {
   for column in 0..width {
     cell = Cell { column, row }
-    color = if hill.mark(cell) is :sliding | :settling { white } else { shadow }
     frame.put(1 + 2 * column, line, texture(hill, cell), Style {
-      color,
+      color: texture_color(hill, cell, palette),
       background: ground(hill, cell),
     })
   }
@@ -124,7 +139,7 @@ fn draw_band(edit frame: Frame, line: Int, text: Str, style: Style) {
   frame.put((columns - text.char_count()) / 2, line, text, style)
 }
 
-fn draw_row(edit frame: Frame, hill: Hill, row: PictureRow, line: Int) {
+fn draw_row(edit frame: Frame, hill: Hill, row: PictureRow, line: Int, palette: ColorSupport) {
   if row < 0 {
     china = Style { color: white, background: :rgb(50, 90, 170), bold: true }
     return draw_band(edit frame, line, bowl[row - first_row], china)
@@ -143,7 +158,7 @@ fn draw_row(edit frame: Frame, hill: Hill, row: PictureRow, line: Int) {
     return draw_band(edit frame, line, if row == length + 2 { fallen } else { "" }, floor)
   }
 
-  draw_sugar(edit frame, hill, row, line)
+  draw_sugar(edit frame, hill, row, line, palette)
   if row == finish_row {
     frame.put(1, line, "▀▄".repeat(width), Style { color: :rgb(30, 30, 30), background: white })
   }
@@ -219,10 +234,16 @@ fn draw_countdown(edit frame: Frame, hill: Hill, top: PictureRow, run: Run) {
 }
 
 // Draws that many rows of the hill, with the row `focus` in view.
-pub fn draw(race: Race, focus: Row, rows: Size, has_started: Bool = true) -> Frame {
+pub fn draw(
+  race: Race,
+  focus: Row,
+  rows: Size,
+  has_started: Bool = true,
+  palette: ColorSupport = :true_color,
+) -> Frame {
   var frame = Frame.new((columns, rows))
   top = top_row(focus, rows)
-  for line in 0..rows { draw_row(edit frame, race.hill, top + line, line) }
+  for line in 0..rows { draw_row(edit frame, race.hill, top + line, line, palette) }
 
   player = race.player()
   for i, gate in race.hill.gates {

@@ -182,3 +182,11 @@ test "every loose heap can be seen, and so can every track that isn't under one"
     }
   }
 }
+
+test "the marks on steep sugar are white only in 16 colors" {
+  palette = each(ColorSupport.all)
+  runs = draw(Race.new(3), 0, 19, palette: palette).runs().flat_map(line => line)
+  marks = runs.filter(part => part.text.contains("·"))
+  color = if palette is :ansi16 { white } else { shadow }
+  expect marks.size > 0 and marks.all(part => part.style.color == color)
+}

@@ -1,4 +1,5 @@
 // What the screen shows, and what each key does.
+import colors { ColorSupport }
 import screen_io { ScreenIo }
 import extra/term_ui as ui
 import extra/tui { Frame, Style }
@@ -21,18 +22,21 @@ const scroll_rows = 4
 
 // Runs the game on the terminal until it ends.
 pub fn play(edit app: App, file: BookFile?) -> ui.Ending {
+  palette = ScreenIo.palette()
   with arrows.Arriving = arrows.Pieces.new(), ScreenIo = arrows.Joined {} {
     with Stalls = stalls.Watch.new(), ScreenIo = stalls.Watched {} {
       ui.run(
         edit app,
         ui.Options { uses_mouse: false },
-        (edit draft, edit provider) => with ui.View = edit provider { show(edit draft, file) },
+        (edit draft, edit provider) => with ui.View = edit provider {
+          show(edit draft, file, palette)
+        },
       )
     }
   }
 }
 
-fn show(edit app: App, file: BookFile?) {
+fn show(edit app: App, file: BookFile?, palette: ColorSupport) {
   // All three heats use one slope, so nothing else may start afresh.
   claim never uses App.new except [App.play_again, App.choose_class, App.open_chosen]
 
@@ -52,7 +56,7 @@ fn show(edit app: App, file: BookFile?) {
       app.pause()
       ui.text("Make the terminal at least {min_columns} by {min_rows}, or press q to quit.")
     } else {
-      ui.canvas((edit frame) => draw(edit frame, app))
+      ui.canvas((edit frame) => draw(edit frame, app, palette))
       handle_keys(edit app, picture_rows: rows - 1)
     }
   })
@@ -148,11 +152,11 @@ fn card(app: App, picture_rows: Size) -> Card? {
   }
 }
 
-fn draw(edit frame: Frame, app: App) {
+fn draw(edit frame: Frame, app: App, palette: ColorSupport) {
   if frame.columns < min_columns or frame.rows < min_rows { panic("the canvas fills the terminal") }
 
   left = (frame.columns - min_columns) / 2
-  var hill = picture.draw(app.race, app.focus(), frame.rows - 1, app.has_started())
+  var hill = picture.draw(app.race, app.focus(), frame.rows - 1, app.has_started(), palette)
   if card(app, hill.rows) is some(shown) { shown.draw(edit hill) }
   frame.put_frame(left, 0, hill)
   frame.put_frame(

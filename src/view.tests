@@ -32,7 +32,9 @@ fn Game.new(size: (Int, Int) = (80, 24)) -> Game {
 
 fn Game.screen(edit self) -> Text {
   @session
-    .render((edit provider) => with ui.View = edit provider { show(edit @app, shelved()) })
+    .render((edit provider) => with ui.View = edit provider {
+      show(edit @app, shelved(), :true_color)
+    })
     .text()
 }
 
@@ -547,7 +549,7 @@ fn styled_text(app: App, palette: colors.ColorSupport) -> List<tui.Run> {
   // The whole hill fits in this many rows.
   var frame = Frame.new((80, 156)), terminal = tui.Pane.new(80, 156, 0)
   var display = tui.Display.new(tui.Modes { palette })
-  draw(edit frame, app)
+  draw(edit frame, app, palette)
   _ = terminal.push(display.draw(frame).bytes)
 
   terminal.frame(0).runs().flat_map(line => line.filter(part => not part.text.is_blank()))
