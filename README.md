@@ -9,7 +9,7 @@ A terminal game. Race three other tiny skiers down a heap of spilled sugar. Ever
 
 It needs a terminal of at least 80 by 20, and looks best in full color. It can be read in 16 colors too, even with only 8 for backgrounds. But an 8-color tmux picks its own colors, which can hide marks on the sugar and parts of gates. There, run the game with `NO_COLOR=1`.
 
-The race pauses if the terminal stalls, and stays paused however often you press Space on the frozen screen. Press it again once the terminal has been awake for a moment. A stall is noticed only when the buffers on the way are full. Over a network they can hide it, and then the race runs on, and Space pauses it or carries on as usual.
+The race pauses if the terminal stalls, and stays paused however often you press Space on the frozen screen. Press it again once the terminal has been awake for a moment. A stall is noticed only when the buffers on the way are full. Over a network they can hide it, and then the race runs on, and Space pauses it or carries on as usual. A stall that begins in a pause is noticed only after you've carried on, and then pauses the race again if it lasts.
 
 | Key | What it does |
 |-|-|
@@ -58,7 +58,7 @@ The game's own indexes and arithmetic are all proved to be in range. Setting up,
 The proofs stop short of these, which are only tested:
 - **The book's file.** That a save keeps the records already in the file isn't proved. Tests check it, even through a kill, a power cut and other games' saves. They also check that the save comes with the final results, and that a damaged book is noticed and left alone. slow/save.py and slow/link.py save whole races with the built program, directly and through links, which takes too long for the gate.
 - **The screen.** Tests read it to check that the gates, the player and the finish are drawn where they're judged, and that a track shows except under a loose heap. They check the times, verdicts, winner and counts of grains that it gives, the scrolling, the order of the list, and that nothing is drawn in the color behind it, even in 16 colors with only 8 backgrounds.
-- **The keys and the play:** what each key does, even an arrow that arrives in pieces or Space on a frozen screen, spilling the heap, speeds and rides, the rivals and their classes, and that neither the book nor a key before the start changes a race on the same heap and class.
+- **The keys and the play:** what each key does (including an arrow in pieces, and Space on a frozen screen), spilling the heap, speeds and rides, the rivals and their classes, and that neither the book nor a key before the start changes a race on the same heap and class.
 
 ## The code
 | In src/ | What it has |
