@@ -6,7 +6,8 @@ import ./races { skied }
 
 with Fs, Disk, FileInfo, FileControl = FakeDisk.new(), Env = FakeEnv { vars: Map(), arguments: [] }
 
-fn shelved() -> BookFile { BookFile { path: "games/sugar/book", folder: "games/sugar" } }
+// Where the tests keep their book.
+pub fn shelved() -> BookFile { BookFile { path: "games/sugar/book", folder: "games/sugar" } }
 
 fn best(class: Class) -> Int? {
   found = read(shelved()) else panic("the book can't be read")

@@ -1,6 +1,5 @@
 // A Session runs the view with no terminal.
 import colors
-import crc
 import file_details
 import io
 import screen_io { ScreenIo }
@@ -8,60 +7,14 @@ import system { FakeDisk, FakeLog, FakeStdin, FakeStdout }
 import tasks
 import ./app { Screen }
 import ./race { Class, Race }
+import ./book_file { shelved }
+import ./helpers/game {
+  Game, Key, Stage, a_second_in, against_99, ctrl_z, down, is_same_race, left, on_heap_3, right,
+  shelve_records, up,
+}
 import ./races { Line, skied }
 
-with Log = FakeLog.new(),
-  Fs, Disk, FileInfo, FileControl = FakeDisk.new(),
-  Stalls = stalls.Watch.new(),
-  Stdin = FakeStdin { input: [], stays_open: true },
-  Stdout, Console = FakeStdout.new()
-
-const left = "\x1b[D"
-const right = "\x1b[C"
-const up = "\x1b[A"
-const down = "\x1b[B"
-const ctrl_z = "\x1a"
-
-fn shelved() -> BookFile { BookFile { path: "games/book", folder: "games" } }
-
-type Game { app: App, session: ui.Session }
-
-fn Game.new(size: (Int, Int) = (80, 24)) -> Game {
-  Game { app: App.new(1), session: ui.Session.new(size) }
-}
-
-fn Game.screen(edit self) -> Text {
-  @session
-    .render((edit provider) => with ui.View = edit provider {
-      show(edit @app, shelved(), :true_color)
-    })
-    .text()
-}
-
-// Returns the screen after these keys.
-fn Game.press(edit self, keys: Str) -> Text {
-  @session.send_keys(keys)
-  @screen()
-}
-
-// Presses Space to end a pause, after the half second in which a stall may have it ignored.
-fn Game.carry_on(edit self) {
-  _ = tasks.sleep(500ms)
-  expect not @press(" ").contains("PAUSED")
-}
-
-fn Game.wait(edit self, ticks: Int) {
-  for _ in 0..ticks {
-    @session.advance(tick)
-    _ = @screen()
-  }
-}
-
-// This skips the drawing, which is most of the work.
-fn Game.finish_heat(edit self) -> Text {
-  while @app.screen is :racing { @app.tick() }
-  @screen()
-}
+with view
 
 fn under_way() -> Game {
   var game = Game.new()
@@ -278,7 +231,7 @@ test "the two counts of grains on the screen add up to what was spilled, all thr
 }
 
 test "the heap after the last one is heap 0" {
-  var game = Game { ..Game.new(), app: App.new(4_294_967_295) }
+  var game = Game.new(app: App.new(4_294_967_295))
   for _ in 1..=3 {
     _ = game.press(" ")
     expect game.finish_heat().contains("Heap 4294967295")
@@ -431,14 +384,6 @@ fn drawn() -> Text {
 
 fn last_line(screen: Str) -> Text { copy (screen.lines().last() else panic("no lines")).trim() }
 
-// Compares all that a tick or a turn can change. The picture has the gates and the marks.
-fn is_same_race(race: Race, other: Race) -> Bool {
-  (race.heat, race.ticks) == (other.heat, other.ticks)
-    and race.hill.slope.piles == other.hill.slope.piles
-    and picture.draw(race, 0, 155).text() == picture.draw(other, 0, 155).text()
-    and race.entrants == other.entrants
-}
-
 test "after Ctrl-Z the race waits where it was, until one press of Space" {
   run_as_written()
   var game = Game.new()
@@ -462,45 +407,10 @@ test "after Ctrl-Z in the countdown, it's paused with the same count" {
   expect last_line(drawn()).starts_with("PAUSED") and drawn().contains("Start in 2")
 }
 
-type Stage =
-  | title
-  | looking_before
-  | countdown
-  | skiing
-  | paused
-  | finished_early
-  | results
-  | looking_after
-  | final_results
-  | list
-
-fn Game.at(stage: Stage) -> Game {
-  var game = Game.new()
-  _ = game.press(
-    if stage is :title | :list { "" } else if stage is :looking_before { down } else { " " }
-  )
-  match stage {
-    :title | :looking_before | :countdown => {}
-    :list => _ = game.press("b")
-    :skiing | :paused => for _ in 0..70 { game.app.tick() }
-    :finished_early => while not game.app.race.player().run.is_finished() { game.app.tick() }
-    :results | :looking_after | :final_results => _ = game.finish_heat()
-  }
-
-  if stage is :paused { _ = game.press(" ") }
-  if stage is :looking_after { _ = game.press(up) }
-  while stage is :final_results and not game.app.is_race_over() {
-    _ = game.press(" ")
-    _ = game.finish_heat()
-  }
-
-  game
-}
-
 // Checks a trip to the shell against a twin game that stops at the moment of the Ctrl-Z. `behind`
 // was meant for the shell, but reaches the game along with the Ctrl-Z.
 fn check_trip(take twin: Game, before: Duration, away: Duration, behind: Str = "") {
-  var game = Game { ..Game.new(), app: twin.app }
+  var game = Game.new(app: twin.app)
   twin.play(away, [(before - 1ms, "")])
   twin.app.pause()
 
@@ -663,36 +573,6 @@ test "a rematch and a new heap keep the class" {
   expect class_on(game.press(key)) == :ladle and is_same_race(game.app.race, Race.new(heap, :ladle))
 }
 
-// A new start on heap 3, on the smallest screen.
-fn on_heap_3() -> Game {
-  var game = Game { app: App.new(3), session: ui.Session.new((min_columns, min_rows)) }
-  _ = game.screen()
-  game
-}
-
-// Plays the next tick, with the turn that the line has for it. This mostly skips the drawing.
-fn Game.follow(edit self, line: Line) {
-  if line.turn(@app.race) is some(steer) {
-    _ = @press(match steer {
-      :left => left
-      :right => right
-      :straighten => down
-    })
-  }
-
-  @app.tick()
-}
-
-// Skis the rest of the race, and returns the final results.
-fn Game.ski(edit self, line: Line) -> Text {
-  while not @app.is_race_over() {
-    if @app.screen is not :racing { _ = @press(" ") }
-    @follow(line)
-  }
-
-  @screen()
-}
-
 // The rows of the results, each as a name and a total.
 fn totals_on(screen: Str) -> Text {
   rows = hill_lines(screen).filter_map(line => {
@@ -794,8 +674,8 @@ test "with a damaged book the race goes on without records, and the file is unch
 }
 
 test "if the book's folder can't be written, the results say so and the game goes on" {
-  io.make_folders("games")
-  file_details.chmod("games", 0o555)
+  io.make_folders(shelved().folder)
+  file_details.chmod(shelved().folder, 0o555)
   var game = on_heap_3()
   expect game.ski(:no_steering).contains("Record not saved")
   expect game.press("r").contains("No record yet") and game.app.screen == :title
@@ -942,19 +822,6 @@ test "looking at the list after a race leaves its last split up" {
   expect split_on(game.press("b")) == "-0.13" and game.press("b") == results
 }
 
-fn shelve(entries: [Text]) {
-  body = `{"records":[` + entries.join(",") + "]}"
-  io.make_folders(shelved().folder)
-  io.save(shelved().path, "{body}\n{Int(crc.crc32(0, body)).hex(8)}\n")
-}
-
-// Saves a book that has a record in Ladle for each of these heaps, set in this order.
-fn shelve_records(heaps: [Int]) {
-  shelve(heaps.map(heap => {
-    `[{"heap":` + "{heap}" + `,"class":"ladle"},{"total":6000,"place":1,"splits":[]}]`
-  }))
-}
-
 test "a list of 1,000 records scrolls, and each can be chosen" {
   set_time_limit(120s)
   last = 4_294_967_295
@@ -1010,17 +877,6 @@ test "the highlight stays on the chosen row when the list scrolls" {
   }
 }
 
-table Key | sent: Str {
-  left    | "a"
-  right   | "d"
-  up      | "w"
-  down    | "s"
-  list    | "b"
-  enter   | "\r"
-  rematch | "r"
-  new     | "n"
-}
-
 test "no key before the start, and nothing in the book, changes the race" (
   keys: [Key; 16],
   has_records: Bool,
@@ -1051,11 +907,6 @@ test "the final results, the split and the list can be read in any colors" {
       expect invisible_text(game.app, palette) == []
     }
   }
-}
-
-// Runs the heat until the player's clock shows that time.
-fn Game.ski_until(edit self, time: Int) {
-  while @app.race.player().run.time < time { @app.tick() }
 }
 
 // The results of heat 1: each name with its time and penalty, and then the line below them.
@@ -1236,12 +1087,6 @@ test "a race is the player's own if the coach leaves at the start, but not one t
   expect is_late or totals_on(results) == usual_totals
 }
 
-// Heap 3 in Tablespoon, with a record of 99.00 to beat.
-fn against_99() -> Game {
-  shelve([`[{"heap":3,"class":"tablespoon"},{"total":9900,"place":4,"splits":[]}]`])
-  on_heap_3()
-}
-
 // Sends the arrow that ends in that letter with one gap in it, in each of the usual ways.
 fn Game.press_in_pieces(edit self, letter: Str) -> Text {
   (front, rest) = each(("\x1b", "["), ("\x1b[", ""), ("\x1b", "O"), ("\x1bO", ""))
@@ -1264,13 +1109,6 @@ test "on the title card, an arrow in two pieces doesn't act as a letter" {
   (letter, class) = each(("D", Class.teaspoon), ("B", :tablespoon), ("A", :tablespoon))
   var game = on_heap_3()
   expect class_on(game.press_in_pieces(letter)) == class and game.app.screen == :title
-}
-
-fn a_second_in() -> Game {
-  var game = against_99()
-  _ = game.press(" ")
-  game.ski_until(100)
-  game
 }
 
 test "in a heat, an arrow in two pieces doesn't act as a letter" {
@@ -1320,8 +1158,8 @@ fn check_pieces(app: App, form: Form, direction: Direction, gaps: [KeyGap], next
 
   keys.push((1ms, next))
 
-  var game = Game { app, session: ui.Session.new((80, 24)) }
-  var twin = Game { app, session: ui.Session.new((80, 24)) }
+  var game = Game.new(app: app)
+  var twin = Game.new(app: app)
   game.play(away: 0s, keys: keys)
   twin.play(away: 0s, keys: [(Duration.from_ms(lead + spread), arrow), (1ms, next)])
   expect game.screen() == twin.screen() and game.app.race.entrants == twin.app.race.entrants
@@ -1456,7 +1294,7 @@ fn check_presses(app: App, stall: Int, room: Int, moments: [Int]) {
     last = moment
   }
 
-  var game = Game { app, session: ui.Session.new((80, 24)) }
+  var game = Game.new(app: app)
   game.play_frozen(Duration.from_ms(stall), room, keys)
   expect game.app.screen == :racing and game.app.race.player().run.time <= 130
 }
