@@ -12,6 +12,9 @@ import ./helpers/game {
   Game, Key, Stage, a_second_in, against_99, ctrl_z, down, is_same_race, left, on_heap_3, right,
   shelve_records, up,
 }
+import ./helpers/screen {
+  class_on, heat_on, hill_lines, last_line, listed_on, split_on, totals_on, usual_totals,
+}
 import ./races { Line, skied }
 
 with view
@@ -96,15 +99,6 @@ test "the first press of the up key scrolls a tall screen" {
   _ = game.press(" ")
   expect game.finish_heat().contains("edge of the table")
   expect not game.press(up).contains("edge of the table")
-}
-
-// The lines of the picture of the hill, which is at the left of a screen of 80 columns.
-fn hill_lines(screen: Str) -> List<Text> {
-  screen.split('\n').map(line => {
-    var text = ""
-    for char in line.char_list().first_items(picture.columns) { text.push_char(char) }
-    copy text.trim_end()
-  })
 }
 
 type Rows = Int where min_rows <= it <= 170
@@ -382,8 +376,6 @@ fn drawn() -> Text {
   pane.frame(0).text()
 }
 
-fn last_line(screen: Str) -> Text { copy (screen.lines().last() else panic("no lines")).trim() }
-
 test "after Ctrl-Z the race waits where it was, until one press of Space" {
   run_as_written()
   var game = Game.new()
@@ -531,11 +523,6 @@ test "nothing is drawn in the color that's behind it" (seed: u32, ticks: Ticks) 
   }
 }
 
-// The class that the panel shows.
-fn class_on(screen: Str) -> Class? {
-  Class.all.first_where(class => screen.lines()[2].ends_with(" {class.title}"))
-}
-
 test "the game opens on Tablespoon, and arrows and letters choose a class, stopping at the ends" {
   (easier, harder) = each((left, right), ("a", "d"), ("A", "D"))
   var game = Game.new()
@@ -572,22 +559,6 @@ test "a rematch and a new heap keep the class" {
 
   expect class_on(game.press(key)) == :ladle and is_same_race(game.app.race, Race.new(heap, :ladle))
 }
-
-// The rows of the results, each as a name and a total.
-fn totals_on(screen: Str) -> Text {
-  rows = hill_lines(screen).filter_map(line => {
-    words = (try line.split_text("│").get(1)).words().list()
-    if words.size > 2 and words[1] is "Pip" | "Clove" | "Mote" | "You" {
-      "{words[1]} {words[words.size - 1]}"
-    } else {
-      none
-    }
-  })
-
-  rows.join(", ")
-}
-
-const usual_totals = "Clove 61.97, Mote 72.85, Pip 77.16, You 98.18"
 
 test "the first race sets a record, which the next game shows for that heap and class" {
   var game = on_heap_3()
@@ -681,11 +652,6 @@ test "if the book's folder can't be written, the results say so and the game goe
   expect game.press("r").contains("No record yet") and game.app.screen == :title
 }
 
-fn split_on(screen: Str) -> Text? {
-  (_, some(rest)) = screen.cut_text("Split ") else return none
-  copy try rest.words().first()
-}
-
 // Skis the rest of the race, and returns what the panel showed at each split of each heat.
 fn Game.splits_shown(edit self, line: Line) -> List<List<Text?>> {
   var heats = List.filled(3, List<Text?>()), shown: Text? = none
@@ -750,14 +716,6 @@ test "another class's record gives no splits" {
   _ = book_file.save(shelved(), skied(:no_steering, class: :ladle))
   var game = on_heap_3()
   expect all_show(game.splits_shown(:no_steering), none)
-}
-
-// The rows of the list of records, with one space between their words.
-fn listed_on(screen: Str) -> List<Text> {
-  hill_lines(screen).filter_map(line => {
-    row = (try line.split_text("│").get(1)).words().list().join(" ")
-    if Class.all.any(class => row.contains(class.title)) { row } else { none }
-  })
 }
 
 test "the list has the latest record first, and Enter brings up its title card" {
@@ -907,20 +865,6 @@ test "the final results, the split and the list can be read in any colors" {
       expect invisible_text(game.app, palette) == []
     }
   }
-}
-
-// The results of heat 1: each name with its time and penalty, and then the line below them.
-fn heat_on(screen: Str) -> Text {
-  rows = hill_lines(screen).filter_map(line => {
-    words = (try line.split_text("│").get(1)).words().list()
-    match words {
-      [_, "Pip" | "Clove" | "Mote" | "You", ..] => words[1..words.size - 1].join(" ")
-      [_, _, "buried,", ..] => words.join(" ")
-      else => none
-    }
-  })
-
-  rows.join(", ")
 }
 
 const coached_heat = "You 21.18, Mote 20.38 +6, Pip 21.10 +8, Clove 19.57 +12, "
