@@ -15,6 +15,7 @@ import ./helpers/game {
 import ./helpers/screen {
   class_on, heat_on, hill_lines, last_line, listed_on, split_on, totals_on, usual_totals,
 }
+import ./helpers/terminal { Backlog, FakeScreen, Freeze, Unread, drawn, type_into }
 import ./races { Line, skied }
 
 with view
@@ -255,48 +256,17 @@ test "a screen of any size can be drawn, and q quits it" (columns: u8, rows: u8)
   expect game.session.has_quit()
 }
 
-// A terminal that takes no output from `stalls_at` to `wakes_at`. A Session can't show what the
-// event loop does then. Its player quits a second after the stall.
-type StallingTerminal { stalls_at: MonotonicTime, wakes_at: MonotonicTime }
-
-StallingTerminal is ScreenIo {
-  fn size(self) -> (Int, Int) { (80, 24) }
-  fn palette(self) -> colors.ColorSupport { :plain }
-  fn is_full_screen(self) -> Bool { true }
-  fn hold(self) {}
-  fn release(self) {}
-  fn write(self, _text: Str) {}
-  fn suspend(self) -> ScreenIo.suspend { :unavailable }
-
-  fn draw(self, _text: Str) -> ScreenIo.draw {
-    now = Clock.monotonic()
-    if @stalls_at <= now < @wakes_at { _ = tasks.sleep(@wakes_at - now) }
-    :done
-  }
-
-  fn read(self, _max_bytes: Size) -> ScreenIo.read {
-    if tasks.sleep(@wakes_at + 1s - Clock.monotonic()) is :woke { :bytes(['q']) } else { :canceled }
-  }
-
-  fn wait_for_resize(self) -> ScreenIo.wait_for_resize {
-    _ = tasks.sleep(24h)
-    :canceled
-  }
-}
-
+// Starts a heat on a terminal with no buffer, and quits a second after its stall.
 fn after_stall(start: Duration, stall: Duration) -> App {
   var app = App.new(1)
   app.start_or_pause()
-  stalls_at = Clock.monotonic() + start
-  with ScreenIo = StallingTerminal { stalls_at, wakes_at: stalls_at + stall } {
-    _ = play(edit app, shelved())
-  }
-
+  freeze = Freeze(start, start + stall, room: 0)
+  type_into(edit app, [(start + stall + 999ms, "")], FakeScreen { freeze })
   app
 }
 
 test "no gate is missed while the terminal is stalled" {
-  run_as_written()  // If the q were lost, the program would rightly keep running.
+  run_as_written()
   app = after_stall(3s, 8s)
   expect app.race.player().run.verdicts == []
   expect app.screen == :paused
@@ -319,63 +289,6 @@ test "the player skis no further than a stalled terminal shows" (skied: TimeSkie
   expect (10 * app.race.player().run.time - shown).abs() <= 100
 }
 
-// A terminal whose player stays in the shell for `away` after a Ctrl-Z. It's the event loop that
-// suspends the program, so a Session won't do.
-type ShellTerminal { away: Duration }
-
-ShellTerminal is ScreenIo {
-  fn size(self) -> (Int, Int) { (80, 24) }
-  fn palette(self) -> colors.ColorSupport { :plain }
-  fn is_full_screen(self) -> Bool { true }
-  fn hold(self) {}
-  fn release(self) {}
-  fn write(self, _text: Str) {}
-
-  fn draw(self, text: Str) -> ScreenIo.draw {
-    Stdout.write(text)
-    :done
-  }
-
-  fn suspend(self) -> ScreenIo.suspend {
-    Log.line("suspended")
-    _ = tasks.sleep(@away)
-    :resumed
-  }
-
-  fn read(self, max_bytes: Size) -> ScreenIo.read {
-    if Stdin.read(max_bytes) is :ok(bytes) { :bytes(bytes) } else { :canceled }
-  }
-
-  fn wait_for_resize(self) -> ScreenIo.wait_for_resize {
-    _ = tasks.sleep(24h)
-    :canceled
-  }
-}
-
-// Types each of the keys that long after the last, and then quits.
-fn type_later(keys: [(Duration, Str)]) {
-  var at = 0ms
-  for (wait, text) in keys {
-    at += wait
-    Stdin.after(at, text)
-  }
-
-  Stdin.after(at + 1ms, "q")
-}
-
-// Runs the event loop on those keys.
-fn Game.play(edit self, away: Duration, keys: [(Duration, Str)]) {
-  type_later(keys)
-  with ScreenIo = ShellTerminal { away } { _ = play(edit @app, shelved()) }
-}
-
-// What the event loop has left on the terminal.
-fn drawn() -> Text {
-  var pane = tui.Pane.new(80, 24, 0)
-  _ = pane.push(Stdout.out)
-  pane.frame(0).text()
-}
-
 test "after Ctrl-Z the race waits where it was, until one press of Space" {
   run_as_written()
   var game = Game.new()
@@ -384,35 +297,35 @@ test "after Ctrl-Z the race waits where it was, until one press of Space" {
   left_at = game.app.race
   expect left_at.player().run.time == 325
 
-  game.play(away: 3s, keys: [(10ms, ctrl_z), (5s, left)])
-  expect Log.lines == ["suspended"] and last_line(drawn()).starts_with("PAUSED")
+  type_into(edit game.app, [(10ms, ctrl_z), (5s, left)], FakeScreen { away: 3s })
+  expect Log.lines == ["suspended"] and last_line(drawn().text()).starts_with("PAUSED")
   expect is_same_race(game.app.race, left_at)
 
-  game.play(away: 3s, keys: [(10ms, " "), (1010ms, "")])
+  type_into(edit game.app, [(10ms, " "), (1010ms, "")])
   expect game.app.screen == :racing and game.app.race.player().run.time == 425
 }
 
 test "after Ctrl-Z in the countdown, it's paused with the same count" {
   run_as_written()
   var game = Game.new()
-  game.play(away: 3s, keys: [(10ms, " "), (1s, ctrl_z), (5s, "")])
-  expect last_line(drawn()).starts_with("PAUSED") and drawn().contains("Start in 2")
+  type_into(edit game.app, [(10ms, " "), (1s, ctrl_z), (5s, "")], FakeScreen { away: 3s })
+  expect last_line(drawn().text()).starts_with("PAUSED") and drawn().text().contains("Start in 2")
 }
 
 // Checks a trip to the shell against a twin game that stops at the moment of the Ctrl-Z. `behind`
 // was meant for the shell, but reaches the game along with the Ctrl-Z.
 fn check_trip(take twin: Game, before: Duration, away: Duration, behind: Str = "") {
   var game = Game.new(app: twin.app)
-  twin.play(away, [(before - 1ms, "")])
+  type_into(edit twin.app, [(before - 1ms, "")])
   twin.app.pause()
 
   // The key that follows the trip does nothing, except on the title card.
   if twin.app.is_title_card_up() { _ = twin.press(left) }
 
-  game.play(away, [(before, ctrl_z + behind), (away + 500ms, left)])
+  type_into(edit game.app, [(before, ctrl_z + behind), (away + 500ms, left)], FakeScreen { away })
   expect Log.lines == ["suspended"]
   expect game.app.screen == twin.app.screen and is_same_race(game.app.race, twin.app.race)
-  expect drawn().trim_end() == twin.screen().trim_end()
+  expect drawn().text().trim_end() == twin.screen().trim_end()
 }
 
 test "after Ctrl-Z a heat is paused, and every other screen is as it was" {
@@ -420,7 +333,7 @@ test "after Ctrl-Z a heat is paused, and every other screen is as it was" {
   stage = each(Stage.all)
   check_trip(Game.at(stage), before: 10ms, away: 3s)
   is_in_heat = stage is :countdown | :skiing | :paused | :finished_early
-  expect last_line(drawn()).starts_with("PAUSED") == is_in_heat
+  expect last_line(drawn().text()).starts_with("PAUSED") == is_in_heat
 }
 
 test "keys that are typed right behind Ctrl-Z don't reach the game" {
@@ -620,7 +533,10 @@ test "quitting after the last finish, but before the results, leaves no record" 
 test "a race with pauses and a Ctrl-Z in it counts like any other" {
   run_as_written()
   var game = on_heap_3()
-  game.play(away: 3s, keys: [(10ms, " "), (4s, " "), (1s, " "), (1s, ctrl_z), (5s, "")])
+  type_into(edit game.app, [(10ms, " "), (4s, " "), (1s, " "), (1s, ctrl_z), (5s, "")], FakeScreen {
+    away: 3s,
+  })
+
   expect Log.lines == ["suspended"] and game.app.screen == :paused
   results = game.ski(:no_steering)
   expect totals_on(results) == usual_totals and results.contains("First record")
@@ -943,7 +859,7 @@ test "the coach stays through any pause, in which c and the steering keys do not
   _ = game.screen()
   match each(Interruption.all) {
     :space => game.session.send_keys(" ")
-    :shell => game.play(away: 3s, keys: [(10ms, ctrl_z), (5s, "")])
+    :shell => type_into(edit game.app, [(10ms, ctrl_z), (5s, "")], FakeScreen { away: 3s })
     :stall => game.session.advance(3s)
     :small_terminal => game.session.resize((60, 20))
   }
@@ -1034,7 +950,7 @@ test "a race is the player's own if the coach leaves at the start, but not one t
 // Sends the arrow that ends in that letter with one gap in it, in each of the usual ways.
 fn Game.press_in_pieces(edit self, letter: Str) -> Text {
   (front, rest) = each(("\x1b", "["), ("\x1b[", ""), ("\x1b", "O"), ("\x1bO", ""))
-  @play(away: 0s, keys: [(10ms, front), (each(80ms, 900ms), rest + letter)])
+  type_into(edit @app, [(10ms, front), (each(80ms, 900ms), rest + letter)])
   @screen()
 }
 
@@ -1066,12 +982,12 @@ test "a letter acts at once, by itself or after a lone Esc" {
   run_as_written()
   var game = a_second_in()
   if each(false, true) {
-    game.play(away: 0s, keys: [(10ms, "\x1b"), (80ms, each("d", "D"))])
+    type_into(edit game.app, [(10ms, "\x1b"), (80ms, each("d", "D"))])
   } else {
-    game.play(away: 0s, keys: [(10ms, "D")])
+    type_into(edit game.app, [(10ms, "D")])
   }
 
-  expect drawn().contains(`\@\`)
+  expect drawn().text().contains(`\@\`)
 }
 
 // ↑ ↓ → ← as terminals send them, in each of their two modes, and then with a key held.
@@ -1104,8 +1020,8 @@ fn check_pieces(app: App, form: Form, direction: Direction, gaps: [KeyGap], next
 
   var game = Game.new(app: app)
   var twin = Game.new(app: app)
-  game.play(away: 0s, keys: keys)
-  twin.play(away: 0s, keys: [(Duration.from_ms(lead + spread), arrow), (1ms, next)])
+  type_into(edit game.app, keys)
+  type_into(edit twin.app, [(Duration.from_ms(lead + spread), arrow), (1ms, next)])
   expect game.screen() == twin.screen() and game.app.race.entrants == twin.app.race.entrants
 }
 
@@ -1140,23 +1056,23 @@ test "the front of an arrow that never ends takes no other key, and no letter fo
   (wait, keys, shown) =
     each((80ms, " ", "PAUSED"), (80ms, left, "/@/"), (80ms, "sD", `\@\`), (1300ms, "D", `\@\`))
   var game = a_second_in()
-  game.play(away: 0s, keys: [(10ms, each("\x1b", "\x1b[", "\x1bO")), (wait, keys)])
-  expect drawn().contains(shown)
+  type_into(edit game.app, [(10ms, each("\x1b", "\x1b[", "\x1bO")), (wait, keys)])
+  expect drawn().text().contains(shown)
 }
 
 test "a paste presses no key, and still ends if there's a long gap in the mark that ends it" {
   run_as_written()
   (end, at) = ("\x1b[201~", each(1..6))
   var game = on_heap_3()
-  game.play(away: 0s, keys: [(10ms, "\x1b[200~b" + end[..at]), (5s, end[at..] + "d")])
-  expect class_on(drawn()) == :ladle and game.app.screen == :title
+  type_into(edit game.app, [(10ms, "\x1b[200~b" + end[..at]), (5s, end[at..] + "d")])
+  expect class_on(drawn().text()) == :ladle and game.app.screen == :title
 }
 
 test "an arrow is still joined if the game is busy between its pieces, as in a slow save" {
   run_as_written()
   Stdin.after(10ms, "s\x1b[")
   Stdin.after(90ms, "B")
-  with ScreenIo = ShellTerminal { away: 0s } {
+  with Unread = Backlog.new(), ScreenIo = FakeScreen {} {
     with arrows.Arriving = arrows.Pieces.new(), ScreenIo = arrows.Joined {} {
       expect ScreenIo.read(100) == :bytes(copy "s".bytes)
       _ = tasks.sleep(5s)
@@ -1165,46 +1081,12 @@ test "an arrow is still joined if the game is busy between its pieces, as in a s
   }
 }
 
-// What a frozen terminal still takes before it holds the game up.
-type Buffer { room: Int }
-
-fn Buffer.fits(edit self, size: Size) -> Bool {
-  @room -= size
-  @room >= 0
-}
-
-shared port Buffered = Buffer { fits }
-
 // This is about a quarter of a second of a heat.
 const pty_bytes = 20_000
 
-// Unlike a StallingTerminal, this has a buffer, and its player goes on typing.
-type FrozenTerminal { freezes_at: MonotonicTime, wakes_at: MonotonicTime }
-
-FrozenTerminal is ScreenIo {
-  forward size, is_full_screen, hold, release, write, read, wait_for_resize, suspend
-
-  fn palette(self) -> colors.ColorSupport { :ansi16 }
-
-  fn draw(self, text: Str) -> ScreenIo.draw {
-    now = Clock.monotonic()
-    if @freezes_at <= now < @wakes_at and not Buffered.fits(text.size) {
-      if tasks.sleep(@wakes_at - now) is not :woke { return :canceled }
-    }
-
-    ScreenIo.draw(text)
-  }
-}
-
 // Runs the event loop on a terminal that freezes after the first frame, and wakes at `stall`.
 fn Game.play_frozen(edit self, stall: Duration, room: Int, keys: [(Duration, Str)]) {
-  type_later(keys)
-  now = Clock.monotonic()
-  with ScreenIo = ShellTerminal { away: 0s }, Buffered = Buffer { room } {
-    with ScreenIo = FrozenTerminal { freezes_at: now + 1ms, wakes_at: now + stall } {
-      _ = play(edit @app, shelved())
-    }
-  }
+  type_into(edit @app, keys, FakeScreen { colors: :ansi16, freeze: Freeze(1ms, stall, room) })
 }
 
 test "Space on a frozen screen doesn't set the race going" {
@@ -1222,7 +1104,7 @@ test "Space on a frozen screen doesn't set the race going" {
   (stall, keys) = each(cases)
   var game = a_second_in()
   game.play_frozen(stall, each(pty_bytes, 0), keys + [(7s, "")])
-  expect last_line(drawn()).starts_with("PAUSED")
+  expect last_line(drawn().text()).starts_with("PAUSED")
   expect game.app.race.player().run.time <= 130 and game.app.race.player().run.verdicts == []
 
   _ = game.press(" ")
@@ -1283,32 +1165,20 @@ test "q during a stall quits, as soon as the terminal can be put back" {
 test "on a terminal that's awake, Space carries on at once, and the probe doesn't show" {
   run_as_written()
   var game = Game.at(:skiing)
-  game.play(away: 0s, keys: [(10ms, " "), (10ms, " ")])
+  type_into(edit game.app, [(10ms, " "), (10ms, " ")])
   expect game.app.screen == :racing
 
-  game.play(away: 0s, keys: [(10ms, " ")])
-  expect game.app.screen == :paused and drawn().trim_end() == game.screen().trim_end()
-}
-
-// This takes 20 KB a second. So a frame isn't a stall, but a probe in one piece would be.
-type SlowTerminal {}
-
-SlowTerminal is ScreenIo {
-  forward size, palette, is_full_screen, hold, release, write, read, wait_for_resize, suspend
-
-  fn draw(self, text: Str) -> ScreenIo.draw {
-    if tasks.sleep(50us * text.size) is :woke { ScreenIo.draw(text) } else { :canceled }
-  }
+  type_into(edit game.app, [(10ms, " ")])
+  expect game.app.screen == :paused and drawn().text().trim_end() == game.screen().trim_end()
 }
 
 test "a terminal that's only slow isn't taken for a frozen one in a pause" {
   run_as_written()
   var game = a_second_in()
-  type_later([(10ms, " "), (1s, " "), (2s, "")])
-  with ScreenIo = ShellTerminal { away: 0s } {
-    with ScreenIo = SlowTerminal {} { _ = play(edit game.app, shelved()) }
-  }
 
+  // This takes 20 KB a second. So a frame isn't a stall, but a probe in one piece would be.
+  slow = FakeScreen { time_per_byte: 50us }
+  type_into(edit game.app, [(10ms, " "), (1s, " "), (2s, "")], slow)
   expect game.app.screen == :racing and game.app.race.player().run.time > 130
 }
 
@@ -1401,12 +1271,9 @@ test "with only 8 background colors, nothing is hidden from the title card to a 
   set_time_limit(120s)
   var game = against_99(), has_seen_heap = false
   loop {
-    // This terminal has 16 colors, and doesn't freeze.
     Stdout.out.clear()
-    game.play_frozen(0s, 0, [])
-    var terminal = tui.Pane.new(80, 24, 0)
-    _ = terminal.push(Stdout.out)
-    for part in terminal.frame(0).runs().flat_map(line => line) {
+    type_into(edit game.app, [], FakeScreen { colors: :ansi16 })
+    for part in drawn().runs().flat_map(line => line) {
       style = with_8_backgrounds(part.style)
       expect part.text.is_blank() or not is_invisible(style)
       if part.text.contains("∴") and style.background is :blue { has_seen_heap = true }
