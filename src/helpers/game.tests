@@ -60,6 +60,14 @@ pub fn Game.wait(edit self, ticks: Int) {
   }
 }
 
+// On heap 1, just after the player's start.
+pub fn under_way() -> Game {
+  var game = Game.new()
+  _ = game.press(" ")
+  game.wait(70)
+  game
+}
+
 // This skips the drawing, which is most of the work.
 pub fn Game.finish_heat(edit self) -> Text {
   while @app.screen is :racing { @app.tick() }
