@@ -102,6 +102,9 @@ pub fn Game.ski(edit self, line: Line) -> Text {
   @screen()
 }
 
+// This is about as long as a heat.
+pub type HeatTicks = Int where 0 <= it <= 600
+
 pub type Stage =
   | title
   | looking_before
