@@ -1,4 +1,4 @@
-import ./races { skied }
+import ./race { skied }
 
 const usual = Contest { heap: 3, class: :tablespoon }
 

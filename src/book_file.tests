@@ -1,8 +1,7 @@
 import file_details
 import system { FakeDisk, FakeEnv }
 import tasks
-import ./race { Class, Contest }
-import ./races { skied }
+import ./race { Class, Contest, skied }
 
 with Fs, Disk, FileInfo, FileControl = FakeDisk.new(), Env = FakeEnv { vars: Map(), arguments: [] }
 
@@ -36,7 +35,8 @@ test "a lower total is saved, and any other leaves the file as it was" {
 
   before = io.read(shelved().path)
   Fs.free_bytes = 0
-  expect save(shelved(), skied(each(races.Line.all))) == :entered(:record_stands(9805))
+  expect save(shelved(), skied(each(:no_steering, :left_dodge, :right_dodge)))
+    == :entered(:record_stands(9805))
   expect io.read(shelved().path) == before and best(:tablespoon) == 9805
 }
 

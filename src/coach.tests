@@ -7,8 +7,7 @@ import ./helpers/game {
 }
 import ./helpers/screen { heat_on, hill_lines, last_line, split_on, totals_on, usual_totals }
 import ./helpers/terminal { FakeScreen, type_into }
-import ./race { Class, Race }
-import ./races { skied }
+import ./race { Class, Race, skied }
 import ./scoreboard
 import ./skier { Steer }
 import ./view

@@ -6,8 +6,7 @@ import ./book_file { shelved }
 import ./helpers/game { Game, HeatTicks, against_99, down, on_heap_3, shelve_records, up }
 import ./helpers/terminal { FakeScreen, drawn, type_into }
 import ./picture
-import ./race { Racer }
-import ./races { skied }
+import ./race { Racer, skied }
 import ./view
 
 with view

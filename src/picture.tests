@@ -1,4 +1,5 @@
 import random
+import ./race { Keys, Line }
 import ./skier { Skier, Steer }
 import ./slope { Slope, cell_count }
 
@@ -70,8 +71,8 @@ fn lines_around(race: Race, row: Int) -> List<Text> {
 }
 
 test "the player is penalized just when the picture shows them outside the toothpicks" {
-  seed = u32(each(1..=3))
-  var race = Race.new(seed), keys = random.new(seed), gates_seen = 0
+  heap = u32(each(1..=3))
+  var race = Race.new(heap), keys = random.new(heap), gates_seen = 0
   while not race.player().run.is_finished() {
     if keys.chance(0.1) { race.steer(Steer.all[keys.below(3)]) }
     before = race.player().run
@@ -150,18 +151,17 @@ fn may_be_covered(race: Race, cell: Cell) -> Bool {
 // This is about as long as three heats.
 type RaceTicks = Int where 0 <= it <= 1800
 
-// The keys are pressed over and over, each for two ticks.
 test "every loose heap can be seen, and so can every track that isn't under one" (
-  seed: u32,
-  keys: [Steer?; 12],
+  heap: u32,
+  keys: Keys,
   ticks: RaceTicks,
 ) {
   set_time_limit(120s)
-  var race = Race.new(seed)
-  for tick in 0..ticks {
+  var race = Race.new(heap)
+  for _ in 0..ticks {
     if race.is_over() { break }
     if race.is_heat_over() { race.start_next_heat() }
-    if keys[tick / 2 % keys.size] is some(key) { race.steer(key) }
+    Line.repeating(keys).steer(edit race)
     race.tick()
   }
 

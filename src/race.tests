@@ -1,47 +1,78 @@
 import ./cards
 import ./slope { Cell, Slope }
 
-const steady = Style { reaction: 3, wobble: 0 }
+// These are pressed over and over, each for two ticks.
+pub type Keys = [Steer?; 12]
 
-// Plays to the end of the heat. With no style, the player touches no key.
-fn Race.play_heat(edit self, style: Style?) {
-  var rng = random.new(0)
-  pilot = style.map(chosen => Pilot(chosen, @hill.gates, edit rng))
-  while not @is_heat_over() {
-    if pilot is some(hands)
-        and hands.choose(@player().run.skier, @hill.gates, @ticks) is some(key) {
-      @steer(key)
+// How a test's player steers.
+//
+// The dodges turn that way when the player's clock shows 1.00 in heat 3, and straighten at 1.50.
+// On heap 3 in Tablespoon, the totals for the first three lines are 98.18, 98.05 and 99.97.
+pub type Line =
+  | no_steering
+  | left_dodge
+  | right_dodge
+  | through_gates(ticks_between_keys: Int)
+  | repeating(Keys)
+
+// The turn to make before the next tick.
+pub fn Line.turn(self, race: Race) -> Steer? {
+  match self {
+    :no_steering => none
+    :left_dodge => dodge(race, :left)
+    :right_dodge => dodge(race, :right)
+    :through_gates(reaction) => {
+      var rng = random.new(0)
+      pilot = Pilot(Style { reaction, wobble: 0 }, race.hill.gates, edit rng)
+      pilot.choose(race.player().run.skier, race.hill.gates, race.ticks)
     }
+    :repeating(keys) => keys[race.ticks / 2 % keys.size]
+  }
+}
 
+fn dodge(race: Race, way: Steer) -> Steer? {
+  match (race.heat, race.player().run.time) {
+    (3, 100) => way
+    (3, 150) => :straighten
+    else => none
+  }
+}
+
+pub fn Line.steer(self, edit race: Race) {
+  if @turn(race) is some(key) { race.steer(key) }
+}
+
+fn Race.play_heat(edit self, line: Line) {
+  while not @is_heat_over() {
+    line.steer(edit self)
     @tick()
     expect @ticks < 1200  // That's a minute.
   }
 }
 
-fn played(seed: u32, style: Style?, class: Class = :tablespoon) -> Race {
-  var race = Race.new(seed, class)
-  race.play_heat(style)
+// A race that's over.
+pub fn skied(line: Line, heap: u32 = 3, class: Class = :tablespoon) -> Race {
+  var race = Race.new(heap, class)
+  race.play_heat(line)
   while not race.is_over() {
     race.start_next_heat()
-    race.play_heat(style)
+    race.play_heat(line)
   }
 
   race
 }
 
-// The rivals are good enough to beat a `steady` skier on about half of all heaps.
-const sharp = Style { reaction: 1, wobble: 0 }
-
-test "skiing the gates wins, and going straight down comes last" {
-  seed = u32(each(1, 2))
-  (careful, idle) = (played(seed, sharp), played(seed, none))
+// This isn't a rule. The rivals are good enough to beat a careful skier on many other heaps.
+test "on heaps 1 and 2, a player who makes every gate wins, and one who goes straight comes last" {
+  heap = u32(each(1, 2))
+  (careful, idle) = (skied(:through_gates(1), heap), skied(:no_steering, heap))
   expect careful.player().scores().all(score => score.misses == 0)
   expect careful.place(careful.player()) == 1
   expect idle.place(idle.player()) == 4
 }
 
 test "a race buries gates and spills sugar off the table, and every gate is judged in every heat" {
-  race = played(3, steady)
+  race = skied(:through_gates(3))
   slope = race.hill.slope
   expect race.hill.gates.any(gate => gate.is_buried) and slope.off_table > 0
   expect slope.piles.sum() + slope.off_table == Race.new(3).hill.slope.piles.sum()
@@ -51,7 +82,7 @@ test "a race buries gates and spills sugar off the table, and every gate is judg
 
 test "the next heat starts on the disturbed slope" {
   var race = Race.new(1)
-  race.play_heat(steady)
+  race.play_heat(:through_gates(3))
   left_behind = race.hill.slope.piles
   race.start_next_heat()
   for _ in 0..countdown_ticks { race.tick() }
@@ -62,9 +93,9 @@ test "the next heat starts on the disturbed slope" {
 test "the leader starts last, whoever was best in the last heat" {
   order = each([Racer.you, :mote, :pip, :clove], [Racer.clove, :pip, :mote, :you])
   var race = Race.new(1)
-  race.play_heat(none)
+  race.play_heat(:no_steering)
   race.start_next_heat()
-  race.play_heat(none)
+  race.play_heat(:no_steering)
   race.rig_totals(racer => 20_000 - (order.find(racer) else panic("everyone is in the order")))
 
   race.start_next_heat()
@@ -78,7 +109,7 @@ test "skiers start 0.7 seconds apart in the order that's shown, each with their 
     if heat > 1 { race.start_next_heat() }
     for _ in 0..100 { race.tick() }
     expect race.entrants.map(entrant => entrant.run.time) == [300, 230, 160, 90]
-    race.play_heat(none)
+    race.play_heat(:no_steering)
   }
 }
 
@@ -120,7 +151,7 @@ fn Race.rig_totals(edit self, total_of: fn(Racer) -> Hundredths) {
 }
 
 test "the results name the lowest combined time, whoever was best in the last heat" {
-  var race = played(1, none)
+  var race = skied(:no_steering, heap: 1)
   for (winner, title) in [
     (Racer.pip, "Pip wins the Sugar Bowl"),
     (:you, "You win the Sugar Bowl!"),
@@ -140,7 +171,7 @@ test "the results name the lowest combined time, whoever was best in the last he
 }
 
 test "the results give the heats in order, and count the buried gates" {
-  var race = played(3, none)
+  var race = skied(:no_steering)
   race.rig_totals(_ => 20_000)
   lines = cards.results(race).lines
   expect lines[1..5].all(line => line[7..].starts_with("  20.00 +2 "))
@@ -149,20 +180,19 @@ test "the results give the heats in order, and count the buried gates" {
   expect buried > 1 and lines[6].starts_with("{buried} gates buried")
 }
 
-test "the same seed and keys give the same race" {
+test "the same heap and keys give the same race" {
   var first = Race.new(7), second = Race.new(7)
-  first.play_heat(steady)
-  second.play_heat(steady)
+  first.play_heat(:through_gates(3))
+  second.play_heat(:through_gates(3))
   expect first.hill.slope.piles == second.hill.slope.piles
   expect first.player().scores() == second.player().scores()
 }
 
-// The keys are pressed over and over, each for two ticks.
-test "a heat ends whatever the player presses" (seed: u32, keys: [Steer?; 12]) {
+test "a heat ends whatever the player presses" (heap: u32, keys: Keys) {
   set_time_limit(120s)
-  var race = Race.new(seed)
+  var race = Race.new(heap)
   while not race.is_heat_over() {
-    if keys[race.ticks / 2 % keys.size] is some(key) { race.steer(key) }
+    Line.repeating(keys).steer(edit race)
     race.tick()
     expect race.ticks < 2400
   }
@@ -171,7 +201,7 @@ test "a heat ends whatever the player presses" (seed: u32, keys: [Steer?; 12]) {
 }
 
 test "heap 3 with no steering always gives the same times, gates and spill" {
-  race = played(3, none)
+  race = skied(:no_steering)
   totals = race.entrants.map(entrant => (entrant.total(), entrant.racer)).sorted_by(pair => pair.0)
   expect totals == [(6197, :clove), (7285, :mote), (7716, :pip), (9818, :you)]
   expect race.hill.gates.count(gate => gate.is_buried) == 5 and race.hill.slope.off_table == 84
@@ -182,15 +212,15 @@ test "heap 3 with no steering has its own times, gates and spill in the other cl
     (Class.teaspoon, "Pip 7751, Clove 8456, Mote 9142, You 10389", 3, 92),
     (Class.ladle, "Clove 6247, Pip 6442, Mote 6545, You 10003", 4, 1234),
   )
-  race = played(3, none, class)
+  race = skied(:no_steering, class: class)
   order = race.entrants.sorted_by(entrant => entrant.total())
   expect order.map(entrant => "{entrant.racer.title} {entrant.total()}").join(", ") == expected
   expect race.hill.slope.off_table == fallen
   expect race.hill.gates.count(gate => gate.is_buried) == buried
 }
 
-test "every class has the same heap and gates" (seed: u32, class: Class) {
-  (hill, usual) = (Race.new(seed, class).hill, Race.new(seed).hill)
+test "every class has the same heap and gates" (heap: u32, class: Class) {
+  (hill, usual) = (Race.new(heap, class).hill, Race.new(heap).hill)
   expect hill.slope.piles == usual.slope.piles and hill.gates == usual.gates
 }
 
@@ -200,7 +230,7 @@ test "piles that no ski or slide reaches keep their grains all through a race" {
   expect cells.map(cell => race.hill.slope.height(cell)) == [734, 728]
   for heat in 1..=3 {
     if heat > 1 { race.start_next_heat() }
-    race.play_heat(none)
+    race.play_heat(:no_steering)
     expect cells.map(cell => race.hill.slope.height(cell)) == [734, 728]
   }
 }
@@ -214,12 +244,12 @@ fn replay_turn(edit slope: Slope, before: Run, after: Run) {
 }
 
 // A second slope gets the skiers' turns and the steps of the slides, and nothing else.
-test "in every tick, only the turns and the slides move grains" (seed: u32, keys: [Steer?; 12]) {
+test "in every tick, only the turns and the slides move grains" (heap: u32, keys: Keys) {
   set_time_limit(120s)
-  var race = Race.new(seed), bare = copy race.hill.slope
+  var race = Race.new(heap), bare = copy race.hill.slope
   while not race.is_heat_over() {
     player = race.player().run
-    if keys[race.ticks / 2 % keys.size] is some(key) { race.steer(key) }
+    Line.repeating(keys).steer(edit race)
     replay_turn(edit bare, player, race.player().run)
 
     (runs, is_even) = (race.entrants.map(entrant => entrant.run), race.ticks % 2 == 0)
@@ -231,19 +261,18 @@ test "in every tick, only the turns and the slides move grains" (seed: u32, keys
   }
 }
 
-// The keys are pressed over and over, each for two ticks.
 test "a split is taken at every gate and finish, with the penalties so far" (
-  seed: u32,
+  heap: u32,
   class: Class,
-  keys: [Steer?; 12],
+  keys: Keys,
 ) {
   set_time_limit(120s)
-  var race = Race.new(seed, class), expected = List<Hundredths>(), carried = 0
+  var race = Race.new(heap, class), expected = List<Hundredths>(), carried = 0
   for heat in 1..=2 {
     if heat > 1 { race.start_next_heat() }
     var lines = race.hill.gates.map(gate => Int(gate.row)) + [finish_row]
     while not race.is_heat_over() {
-      if keys[race.ticks / 2 % keys.size] is some(key) { race.steer(key) }
+      Line.repeating(keys).steer(edit race)
       race.tick()
       run = race.player().run
       if lines.first() is some(row) and run.skier.cell().row >= row {

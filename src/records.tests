@@ -5,8 +5,7 @@ import ./book_file { shelved }
 import ./helpers/game { Game, Key, ctrl_z, is_same_race, on_heap_3, right, shelve_records, up }
 import ./helpers/screen { split_on, totals_on, usual_totals }
 import ./helpers/terminal { FakeScreen, type_into }
-import ./race { Class, Race }
-import ./races { Line, skied }
+import ./race { Class, Line, Race, skied }
 import ./view
 
 with view

@@ -1,8 +1,4 @@
-import ./slope { cell_count }
-
-fn ramp(step: Size) -> Slope {
-  Slope.new(List.filled_by(cell_count, i => step * (length - i / width)))
-}
+import ./slope { ramp }
 
 // A skier who has gone straight down that slope for two seconds.
 fn under_way(slope: Slope, is_carried: Bool = false) -> Skier {

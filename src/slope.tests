@@ -1,5 +1,5 @@
 // A slope that falls by `step` grains in each row, down to the edge of the table.
-fn ramp(step: Size) -> Slope {
+pub fn ramp(step: Size) -> Slope {
   Slope.new(List.filled_by(cell_count, i => step * (length - i / width)))
 }
 

@@ -3,7 +3,7 @@ import colors
 import system { FakeDisk, FakeLog, FakeStdin, FakeStdout }
 import tasks
 import ./app { Screen }
-import ./race { Class, Race }
+import ./race { Class, Line, Race, skied }
 import ./book_file { shelved }
 import ./helpers/game {
   Game, HeatTicks, Key, Stage, a_second_in, against_99, ctrl_z, down, is_same_race, left, on_heap_3,
@@ -12,7 +12,6 @@ import ./helpers/game {
 import ./helpers/screen {
   class_on, heat_on, hill_lines, last_line, listed_on, split_on, totals_on, usual_totals,
 }
-import ./races { Line, skied }
 
 with view
 

@@ -8,8 +8,7 @@ import extra/tui { Frame }
 import ../app { App }
 import ../book_file { shelved }
 import ../picture
-import ../race { Race }
-import ../races { Line }
+import ../race { Line, Race }
 import ../view
 
 pub const left = "\x1b[D"
