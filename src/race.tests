@@ -1,4 +1,3 @@
-import ./cards
 import ./slope { Cell, Slope }
 
 // These are pressed over and over, each for two ticks.
@@ -62,6 +61,15 @@ pub fn skied(line: Line, heap: u32 = 3, class: Class = :tablespoon) -> Race {
   race
 }
 
+// Rewrites the earlier heats, so that each entrant's total is the one that's given for it.
+pub fn rig_totals(edit race: Race, total_of: fn(Racer) -> Hundredths) {
+  for edit entrant in race.entrants {
+    entrant.earlier_heats = List.filled(race.heat - 2, Score { time: 2000, misses: 1 })
+    rest = total_of(entrant.racer) - entrant.total()
+    entrant.earlier_heats.push(Score { time: rest, misses: 0 })
+  }
+}
+
 // This isn't a rule. The rivals are good enough to beat a careful skier on many other heaps.
 test "on heaps 1 and 2, a player who makes every gate wins, and one who goes straight comes last" {
   heap = u32(each(1, 2))
@@ -96,7 +104,10 @@ test "the leader starts last, whoever was best in the last heat" {
   race.play_heat(:no_steering)
   race.start_next_heat()
   race.play_heat(:no_steering)
-  race.rig_totals(racer => 20_000 - (order.find(racer) else panic("everyone is in the order")))
+  rig_totals(
+    edit race,
+    racer => 20_000 - (order.find(racer) else panic("everyone is in the order")),
+  )
 
   race.start_next_heat()
   expect race.entrants.map(entrant => entrant.racer) == order
@@ -139,45 +150,6 @@ test "penalties count toward a place, and a tie shares it" {
 
   expect race.entrants.map(entrant => entrant.total()) == [2200, 2199, 2200, 2300]
   expect race.entrants.map(entrant => race.place(entrant)) == [2, 1, 2, 4]
-}
-
-// Rewrites the earlier heats, so that each entrant's total is the one that's given for it.
-fn Race.rig_totals(edit self, total_of: fn(Racer) -> Hundredths) {
-  for edit entrant in @entrants {
-    entrant.earlier_heats = List.filled(@heat - 2, Score { time: 2000, misses: 1 })
-    rest = total_of(entrant.racer) - entrant.total()
-    entrant.earlier_heats.push(Score { time: rest, misses: 0 })
-  }
-}
-
-test "the results name the lowest combined time, whoever was best in the last heat" {
-  var race = skied(:no_steering, heap: 1)
-  for (winner, title) in [
-    (Racer.pip, "Pip wins the Sugar Bowl"),
-    (:you, "You win the Sugar Bowl!"),
-    (:clove, "Clove wins the Sugar Bowl"),
-    (:mote, "Mote wins the Sugar Bowl"),
-  ] {
-    race.rig_totals(racer => if racer == winner { 19_999 } else { 20_000 })
-    card = cards.results(race)
-    expect card.title == title and card.lines[1].starts_with("1 {winner.title}")
-    expect card.lines[1].ends_with(" 199.99")
-    expect card.lines[2..5].all(line => line.starts_with("2 ") and line.ends_with(" 200.00"))
-  }
-
-  race.rig_totals(racer => if racer is :you | :mote { 19_999 } else { 20_000 })
-  tied = race.entrants.filter(entrant => entrant.racer is :you | :mote)
-  expect cards.results(race).title == "A dead heat: {tied[0].racer.title} and {tied[1].racer.title}"
-}
-
-test "the results give the heats in order, and count the buried gates" {
-  var race = skied(:no_steering)
-  race.rig_totals(_ => 20_000)
-  lines = cards.results(race).lines
-  expect lines[1..5].all(line => line[7..].starts_with("  20.00 +2 "))
-
-  buried = race.hill.gates.count(gate => gate.is_buried)
-  expect buried > 1 and lines[6].starts_with("{buried} gates buried")
 }
 
 test "the same heap and keys give the same race" {

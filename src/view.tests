@@ -106,20 +106,6 @@ test "only a finished race can be left for a rematch or a new heap" {
   expect game.app.race.hill.slope.piles == App.new(seed).race.hill.slope.piles
 }
 
-test "the rules fit on the smallest screen" {
-  var game = Game.new((min_columns, min_rows))
-  screen = game.screen()
-  expect cards.welcome(game.app.race.contest, game.app.book).lines
-    .all(line => screen.contains(line))
-  expect screen.count("╯") == 2
-}
-
-test "the title card explains the marks on the sugar" {
-  var game = Game.new((min_columns, min_rows))
-  screen = game.screen()
-  expect ["∴ loose", "‿ scoured", "· a pile"].all(entry => screen.contains(entry))
-}
-
 test "no countdown shows until Space is pressed" {
   var game = Game.new()
   screen = game.press(each("", up, "b"))
@@ -133,27 +119,6 @@ test "no countdown shows until Space is pressed" {
     counting = game.press(keys)
     expect counting.contains("Start in 3") and hill_lines(counting)[4].contains("3")
   }
-}
-
-test "the results give each heat, add them up with their penalties, and name the winner" {
-  var game = Game.new(), screen = ""
-  for heat in 1..=3 {
-    _ = game.press(" ")
-    screen = game.finish_heat()
-    expect screen.contains("After heat {heat} of 3") == (heat < 3)
-  }
-
-  var totals = List<Int>()
-  for place, line in cards.results(game.app.race).lines[1..5] {
-    expect screen.contains(line)
-    words = line.words().list()
-    times = words[2..].map(word => ((word.to_float() else panic("not a time")) * 100.0).round())
-    expect words[0] == "{place + 1}" and times[..times.size - 1].sum() == times[times.size - 1]
-    expect screen.contains("{words[1]} wins the Sugar Bowl") == (place == 0)
-    totals.push(times[times.size - 1].to_int() else panic("not a time"))
-  }
-
-  expect totals.is_sorted()
 }
 
 fn number_in(word: Str?) -> Int {
@@ -258,44 +223,6 @@ test "a rematch and a new heap keep the class" {
   expect class_on(game.press(key)) == :ladle and is_same_race(game.app.race, Race.new(heap, :ladle))
 }
 
-test "the list has the latest record first, and Enter brings up its title card" {
-  set_time_limit(120s)
-  _ = book_file.save(shelved(), skied(:left_dodge))
-  var game = on_heap_3()
-  _ = game.press(left + left)
-  var results = game.ski(:no_steering)
-  expect totals_on(results) == "Pip 77.51, Clove 84.56, Mote 91.42, You 103.89"
-  expect results.contains("3 gates buried, 92 grains") and results.contains("First record")
-
-  _ = game.press("r" + right.repeat(3))
-  results = game.ski(:no_steering)
-  expect totals_on(results) == "Clove 62.47, Pip 64.42, Mote 65.45, You 100.03"
-  expect results.contains("4 gates buried, 1,234 grains") and results.contains("First record")
-
-  listed = game.press("b")
-  expect listed_on(listed)
-    == ["> 3 Ladle 100.03 4th", "3 Teaspoon 103.89 4th", "3 Tablespoon 98.05 4th"]
-  expect game.press(" rn{left}{right}{up}") == listed
-  expect game.press("{down}b") == results and game.press("B") == listed
-  expect listed_on(game.press("ssssw"))[1].starts_with(">") and game.press("W") == listed
-
-  title = game.press("{down}{down}\r")
-  expect title.contains("Heap 3") and class_on(title) == :tablespoon
-  expect title.contains("Record 98.05") and game.app.screen == :title
-  _ = game.press(right + left)
-  expect totals_on(game.ski(:no_steering)) == usual_totals
-}
-
-test "an empty list says so, and shows another game's record when it's next opened" {
-  var game = on_heap_3()
-  title = game.screen()
-  expect game.press("b{down}{up}\r").contains("No records yet") and game.press("b") == title
-
-  _ = book_file.save(shelved(), skied(:no_steering, heap: 5))
-  expect listed_on(game.press("b")).size == 1
-  expect game.press("\r").contains("Heap 5") and is_same_race(game.app.race, Race.new(5))
-}
-
 test "b works only on the title card, the final results and the list, and Enter only on the list" {
   _ = book_file.save(shelved(), skied(:no_steering))
   stage = each(Stage.all)
@@ -311,35 +238,4 @@ test "b does nothing on the results of heat 2" {
   _ = game.press(" ")
   results = game.finish_heat()
   expect results.contains("After heat 2") and game.press("b") == results
-}
-
-test "a list of 1,000 records scrolls, and each can be chosen" {
-  set_time_limit(120s)
-  last = 4_294_967_295
-  shelve_records(List.filled_by(1000, i => last - 999 + i))
-  var game = on_heap_3(), screen = game.press("b")
-  for position in 0..1000 {
-    rows = listed_on(screen)
-    expect rows.size == 9 and screen.count("╯") == 2  // The card and the bowl have one each.
-    expect rows.filter(row => row.starts_with(">")) == ["> {last - position} Ladle 60.00 1st"]
-    if position % 111 == 0 {
-      var twin = copy game.app
-      twin.open_chosen()
-      expect twin.race.contest.heap == last - position
-    }
-
-    screen = game.press(down)
-  }
-
-  expect screen.contains("1,000 of 1,000") and game.press("\r").contains("Heap {last - 999}")
-}
-
-test "the highlight stays on the chosen row when the list scrolls" {
-  shelve_records(List.filled_by(20, heap => heap))
-  var game = on_heap_3()
-  _ = game.press("b")
-  for chosen in 0..20 {
-    shown = cards.list(game.app.book, chosen, min_rows - 1)
-    expect shown.highlighted is some(at) and shown.lines[at].starts_with(">")
-  }
 }
