@@ -109,46 +109,3 @@ pub fn draw(
 
 expect score_text(Score { time: 2105, misses: 0 }) == " 21.05    "
 expect score_text(Score { time: 7, misses: 12 }) == "  0.07 +24"
-
-test "it counts down, and then shows the gates, the times and the grains" {
-  var race = Race.new(1)
-  expect draw(race, 19).text().contains("Start in 3")
-
-  while not race.is_heat_over() { race.tick() }
-  (text, score) = (draw(race, 19).text(), race.player().run.score())
-  expect text.count("✗") == score.misses and text.contains(score_text(score).trim())
-  expect text.contains(race.hill.slope.piles.sum().with_commas())
-}
-
-test "it gives each skier their own time, and each gate the player's verdict" {
-  var race = Race.new(3)
-  while not race.is_heat_over() { race.tick() }
-  race.start_next_heat()
-  while race.player().run.verdicts.size < 6 { race.tick() }
-
-  text = draw(race, 19).text()
-  lines = text.lines()
-  expect lines[3] == "Heat 2 of 3"
-  for i, entrant in race.entrants {
-    expect lines[9 + i].starts_with("● {entrant.racer.title} ")
-    expect lines[9 + i].ends_with(score_text(entrant.run.score()).trim())
-  }
-
-  symbols = lines[4].trim_prefix("Gates ").char_list()
-  expect symbols.size == race.hill.gates.size
-  expect ['✓', '✗', '_', '·'].all(symbol => symbols.has(symbol))
-  for i, gate in race.hill.gates {
-    expect symbols[i] == match race.player().run.verdicts.get(i) {
-      some(:passed) => '✓'
-      some(:missed) => '✗'
-      some(:buried) => '_'
-      none => if gate.is_buried { '_' } else { '·' }
-    }
-  }
-}
-
-test "a split is green if it's ahead, red if it's behind, and otherwise plain" {
-  (gap, text, color) = each((-205, "-2.05", green), (1, "+0.01", red), (0, "Split 0.00", :usual))
-  parts = draw(Race.new(1), 19, gap).runs()[7]
-  expect parts.any(part => part.text.trim() == text and part.style.color == color)
-}

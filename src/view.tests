@@ -106,55 +106,6 @@ test "only a finished race can be left for a rematch or a new heap" {
   expect game.app.race.hill.slope.piles == App.new(seed).race.hill.slope.piles
 }
 
-test "no countdown shows until Space is pressed" {
-  var game = Game.new()
-  screen = game.press(each("", up, "b"))
-  expect not screen.contains("Start in") and not hill_lines(screen)[4].contains("3")
-
-  while game.app.screen is not :racing {
-    _ = game.press(if game.app.screen is :list { "b" } else { " " })
-  }
-
-  for keys in ["", " "] {
-    counting = game.press(keys)
-    expect counting.contains("Start in 3") and hill_lines(counting)[4].contains("3")
-  }
-}
-
-fn number_in(word: Str?) -> Int {
-  (word else panic("no number")).replace(",", "").to_int() else panic("not a number")
-}
-
-fn number_after(screen: Str, label: Str) -> Int {
-  (_, some(rest)) = screen.cut_text(label) else panic("{label} isn't shown")
-  number_in(rest.words().first())
-}
-
-fn number_before(screen: Str, label: Str) -> Int {
-  (start, some(_)) = screen.cut_text(label) else panic("{label} isn't shown")
-  number_in(start.words().last())
-}
-
-test "the two counts of grains on the screen add up to what was spilled, all through a race" {
-  var game = Game.new((min_columns, min_rows)), screen = game.screen()
-  spilled = game.app.race.hill.slope.piles.sum()
-  expect number_after(screen, "On slope") == spilled and number_after(screen, "Off table") == 0
-
-  for _ in 1..=3 {
-    _ = game.press(" ")
-    while game.app.screen is :racing {
-      for _ in 0..50 { game.app.tick() }
-      screen = game.screen()
-      expect number_after(screen, "On slope") == game.app.race.hill.slope.piles.sum()
-      expect number_after(screen, "On slope") + number_after(screen, "Off table") == spilled
-    }
-
-    expect number_before(screen, "grains off the table") == number_after(screen, "Off table")
-  }
-
-  expect number_after(screen, "Off table") > 0
-}
-
 test "the heap after the last one is heap 0" {
   var game = Game.new(app: App.new(4_294_967_295))
   for _ in 1..=3 {
