@@ -1,5 +1,7 @@
 import ./book_file { shelved }
-import ./helpers/game { Game, down, is_same_race, left, on_heap_3, right, shelve_records, up }
+import ./helpers/game {
+  Game, down, is_same_race, left, on_heap_3, right, shelve_places, shelve_records, up,
+}
 import ./helpers/screen { class_on, listed_on, totals_on, usual_totals }
 import ./race { rig_totals, skied }
 import ./view
@@ -96,6 +98,13 @@ test "the list has the latest record first, and Enter brings up its title card" 
   expect title.contains("Record 98.05") and game.app.screen == :title
   _ = game.press(right + left)
   expect totals_on(game.ski(:no_steering)) == usual_totals
+}
+
+test "the list gives each record's place" {
+  shelve_places([(1, 1), (2, 2), (3, 3), (4, 4)])
+  var game = on_heap_3()
+  expect listed_on(game.press("b"))
+    == ["> 4 Ladle 60.00 4th", "3 Ladle 60.00 3rd", "2 Ladle 60.00 2nd", "1 Ladle 60.00 1st"]
 }
 
 test "an empty list says so, and shows another game's record when it's next opened" {

@@ -3,7 +3,8 @@ import io
 import ./app { App }
 import ./book_file { shelved }
 import ./helpers/game {
-  Game, Stage, a_second_in, against_99, ctrl_z, down, is_same_race, left, on_heap_3, right, up,
+  Game, Stage, a_second_in, against_99, ctrl_z, down, is_same_race, left, on_heap_3, right,
+  shelved_total, up,
 }
 import ./helpers/screen { heat_on, hill_lines, last_line, split_on, totals_on, usual_totals }
 import ./helpers/terminal { FakeScreen, type_into }
@@ -191,6 +192,24 @@ test "a coached race has splits and final results, but leaves the player's recor
 
   expect game.press("r").contains("Record 98.18")
   expect game.ski(:left_dodge).contains("New record by 0.13")
+}
+
+test "a race that's taken back from the coach sets no record, and the next heap's does" {
+  var game = against_99()
+  saved = io.read(shelved().path)
+  _ = game.press(" c")
+  game.ski_until(1000)
+  expect coach_line(game.press(down)) == coached_note
+
+  var results = game.ski(:no_steering)
+  expect totals_on(results).contains("You 95.02") and results.contains(no_record)
+  expect io.read(shelved().path) == saved
+
+  title = game.press("n")
+  expect title.contains("Heap 4") and game.app.screen == :title and coach_line(title) == ""
+  results = game.ski(:no_steering)
+  expect totals_on(results).contains("You 98.86") and results.contains("First record")
+  expect shelved_total(3) == 9900 and shelved_total(4) == 9886
 }
 
 test "a race is the player's own if the coach leaves at the start, but not one tick later" {

@@ -106,6 +106,24 @@ fn shown_in(line: Str, column: Int) -> Text {
   "{chars[1 + 2 * column]}{chars[2 + 2 * column]}"
 }
 
+test "a pile has a dot if it's 8 above the one straight below, and not for a diagonal one" {
+  race = Race.new(3)
+  (slope, line) = (race.hill.slope, lines_around(race, 4)[1])
+  (marked, unmarked) = (Cell { column: 19, row: 4 }, Cell { column: 18, row: 4 })
+  expect slope.drop(marked, 0, 1) == 8 and shown_in(line, marked.column) == "· "
+  expect slope.drop(unmarked, 0, 1) == 7 and shown_in(line, unmarked.column) == "  "
+  expect max(slope.drop(unmarked, -1, 1), slope.drop(unmarked, 1, 1)) == 8
+}
+
+test "sugar shows as scoured once it has lost 5 grains" {
+  var race = Race.new(3)
+  while not race.is_heat_over() { race.tick() }
+  for (column, gain, shown) in [(18, -5, "‿ "), (16, -4, "  "), (20, -4, "· ")] {
+    expect race.hill.slope.gain(Cell { column, row: 0 }) == gain
+    expect shown_in(lines_around(race, 0)[1], column) == shown
+  }
+}
+
 test "a loose heap shows on a track, and a smaller rise or a rut doesn't" {
   var race = Race.new(3)
   while not race.is_heat_over() { race.tick() }

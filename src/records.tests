@@ -2,7 +2,9 @@
 import file_details
 import io
 import ./book_file { shelved }
-import ./helpers/game { Game, Key, ctrl_z, is_same_race, on_heap_3, right, shelve_records, up }
+import ./helpers/game {
+  Game, Key, ctrl_z, is_same_race, on_heap_3, right, shelve_records, shelved_total, up,
+}
 import ./helpers/screen { split_on, totals_on, usual_totals }
 import ./helpers/terminal { FakeScreen, type_into }
 import ./race { Class, Line, Race, skied }
@@ -95,6 +97,32 @@ test "with a damaged book the race goes on without records, and the file is unch
   results = game.ski(:no_steering)
   expect totals_on(results) == usual_totals and results.contains("Can't read the record book")
   expect io.read(shelved().path) == damaged
+}
+
+test "a race gets no splits from a damaged book, but is saved if that has gone by its end" {
+  io.make_folders(shelved().folder)
+  io.save(shelved().path, "porridge")
+  var game = on_heap_3()
+  expect game.screen().contains("Can't read the record book")
+
+  _ = game.press(" ")
+  game.app.tick()
+  io.remove(shelved().path)
+  expect all_show(game.splits_shown(:no_steering), none)
+  expect game.screen().contains("First record") and shelved_total(3) == 9818
+}
+
+test "a save that has failed isn't tried again" {
+  io.make_folders("games")
+  io.save(shelved().folder, "not a folder")
+  var game = on_heap_3()
+  expect game.ski(:no_steering).contains("Record not saved")
+
+  io.remove(shelved().folder)
+  expect game.press("b").contains("No records yet")
+  expect game.press("b").contains("Record not saved")
+  _ = game.press("q")
+  expect game.session.has_quit() and not io.exists(shelved().folder)
 }
 
 test "if the book's folder can't be written, the results say so and the game goes on" {

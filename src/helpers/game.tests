@@ -8,7 +8,7 @@ import extra/tui { Frame }
 import ../app { App }
 import ../book_file { shelved }
 import ../picture
-import ../race { Line, Race }
+import ../race { Contest, Line, Race }
 import ../view
 
 pub const left = "\x1b[D"
@@ -165,11 +165,23 @@ pub fn shelve(entries: [Text]) {
   io.save(shelved().path, "{body}\n{Int(crc.crc32(0, body)).hex(8)}\n")
 }
 
-// Saves a book that has a record in Ladle for each of these heaps, set in this order.
-pub fn shelve_records(heaps: [Int]) {
-  shelve(heaps.map(heap => {
-    `[{"heap":` + "{heap}" + `,"class":"ladle"},{"total":6000,"place":1,"splits":[]}]`
+// Saves a book that has a record of 60.00 in Ladle for each heap and place, set in this order.
+pub fn shelve_places(places: [(Int, Int)]) {
+  shelve(places.map(((heap, place)) => {
+    `[{"heap":`
+      + "{heap}"
+      + `,"class":"ladle"},{"total":6000,"place":`
+      + "{place}"
+      + `,"splits":[]}]`
   }))
+}
+
+pub fn shelve_records(heaps: [Int]) { shelve_places(heaps.map(heap => (heap, 1))) }
+
+// The record that the book has for that heap in Tablespoon.
+pub fn shelved_total(heap: u32) -> Int? {
+  book = book_file.read(shelved()) else panic("the book can't be read")
+  book.records.get(Contest { heap, class: :tablespoon }).map(record => Int(record.total))
 }
 
 // Compares all that a tick or a turn can change. The picture has the gates and the marks.
