@@ -1,21 +1,25 @@
-// The state of the interface, and what the player can do to it.
+// The state of the interface, and what the player can do to it. keys.stet says which key does what.
 import ./book { Book, Record }
 import ./book_file { Receipt }
 import ./picture
 import ./pilot { Pilot }
-import ./race { Class, Contest, Race }
+import ./race { Class, Contest, Race, heat_count }
 import ./run { Gap }
 import ./skier { Steer }
 import ./slope { Row }
 
-// The race only moves while the screen is `racing`.
-pub type Screen = title | racing | paused | results | list
+pub type Screen =
+  | title
+  | racing  // The race moves only on this screen.
+  | paused
+  | heat_results
+  | final_results
+  | looking(at: Row)  // The title card or the results are put away, to show the slope.
+  | list
 
 pub type App {
   pub readonly race: Race,
   pub readonly screen: Screen = :title,
-  // Outside a heat, the player can look over the slope. This is the row that they've scrolled to.
-  pub readonly inspected: Row? = none,
   // The book as it was last read, or none if it couldn't be. It's frozen because every event copies
   // the App.
   pub readonly book: Frozen<Book>? = Frozen.of(Book.new()),
@@ -43,14 +47,16 @@ pub type App {
   // **A race that has started is never replaced before it's over,** and keeps its class.
   claim if @screen is :title { is_unstarted(@race) }
   claim if @screen is :list { is_unstarted(@race) or @race.is_over() }
+  claim if @screen is :looking(_) { is_unstarted(@race) or @race.is_heat_over() }
   claim every method {
     if (old self).is_mid_race() {
-      @screen is :racing | :paused | :results and @race.contest == old @race.contest
+      (@is_mid_race() or @screen is :final_results) and @race.contest == old @race.contest
     }
   }
 
   // The results are never shown early.
-  claim if @screen is :results { @race.is_heat_over() }
+  claim if @screen is :heat_results { @race.is_heat_over() and not @race.is_over() }
+  claim if @screen is :final_results { @race.is_over() }
 
   // The coach comes only when it's called and leaves at the player's finish, so no heat starts with
   // it.
@@ -72,59 +78,65 @@ pub fn App.new(heap: u32, class: Class = :tablespoon) -> App { App { race: Race.
 spec fn is_unstarted(race: Race) -> Bool { race.heat == 1 and race.ticks == 0 }
 
 spec fn App.is_mid_race(self) -> Bool {
-  @screen is :racing | :paused or @screen is :results and not @race.is_over()
+  @screen is :racing | :paused | :heat_results
+    or @screen is :looking(_) and @race.is_heat_over() and not @race.is_over()
 }
 
-pub fn App.has_started(self) -> Bool { @screen is not :title | :list or @race.is_over() }
+pub fn App.has_started(self) -> Bool { @screen is :racing | :paused or @race.ticks > 0 }
 
-pub fn App.is_title_card_up(self) -> Bool { @screen is :title and @inspected is none }
+// The card that belongs with the race as it stands, outside a heat.
+fn card_for(race: Race) -> Screen {
+  if not race.is_heat_over() { return :title }
+  if race.heat < heat_count { :heat_results } else { :final_results }
+}
 
-// Moves one class down or up, on the title card. The rivals plan their lines as a race is made, so
-// this makes a new one, which can't depend on the classes that were passed on the way.
+// Moves one class down or up. The rivals plan their lines as a race is made, so this makes a new
+// one, which can't depend on the classes that were passed on the way.
 pub fn App.choose_class(edit self, is_harder: Bool) {
-  claim old @screen is :title or identical(self, old self)
+  proved require @screen is :title
   claim @race.contest.heap == old @race.contest.heap
 
-  if not @is_title_card_up() { return }
   position = Int(@race.contest.class) + if is_harder { 1 } else { -1 }
   if Class.all.get(position) is some(class) { self = App.new(@race.contest.heap, class) }
 }
 
-// Starts, pauses or resumes a heat. It leaves the final results up.
-pub fn App.start_or_pause(edit self) {
+pub fn App.start_race(edit self) {
+  proved require @screen is :title
+
+  (@screen, @wants_book) = (:racing, true)
+}
+
+pub fn App.start_next_heat(edit self) {
+  proved require @screen is :heat_results
+
   // Getting from one heat to the next moves no grain and no gate.
   claim identical(@race.hill, old @race.hill)
 
-  // The first press after a look at the slope only brings the card back.
-  if @inspected.take() is not none { return }
-
-  match @screen {
-    :title => {
-      @screen = :racing
-      @wants_book = true
-    }
-    :paused => @screen = :racing
-    :racing => @screen = :paused
-    :results => if not @race.is_over() {
-      @race.start_next_heat()
-      @screen = :racing
-    }
-    :list => {}
-  }
+  @race.start_next_heat()
+  @screen = :racing
 }
 
+// This does nothing outside a heat, since a stall or a trip to the shell can come on any screen.
 pub fn App.pause(edit self) {
+  claim identical(@race, old @race)
+
   if @screen is :racing { @screen = :paused }
+}
+
+pub fn App.carry_on(edit self) {
+  proved require @screen is :paused
+  claim identical(@race, old @race)
+
+  @screen = :racing
 }
 
 pub fn App.is_coach_steering(self) -> Bool { @coach is not none }
 
 // Hands the player's skis to the coach, or takes them back.
 pub fn App.toggle_coach(edit self) {
+  proved require @screen is :racing and not @race.player().run.is_finished()
   claim identical(@race, old @race)
-  claim old @screen is :racing or identical(self, old self)
 
-  if @screen is not :racing or @race.player().run.is_finished() { return }
   @coach = if @is_coach_steering() { none } else { Pilot.coach(@race.hill.gates) }
 }
 
@@ -136,7 +148,8 @@ fn App.coach_key(self) -> Steer? {
 }
 
 pub fn App.steer(edit self, steer: Steer) {
-  if @screen is not :racing { return }
+  proved require @screen is :racing
+
   @coach = none
   @race.steer(steer)
 }
@@ -166,20 +179,26 @@ pub fn App.tick(edit self) {
   if @coach_key() is some(key) { @race.steer(key) }
   @race.tick()
   if @race.player().run.is_finished() { @coach = none }
-  if @race.is_heat_over() { @screen = :results }
+  if @race.is_heat_over() { @screen = card_for(@race) }
 }
 
 // The row of the hill to keep in view.
-pub fn App.focus(self) -> Row { @inspected else @race.player().run.skier.cell().row }
-
-// Moves a picture that's `rows` tall down the hill, or up if `down` is negative.
-pub fn App.scroll(edit self, down: picture.Scroll, rows: Size) {
-  // A down key that's still held at the finish mustn't hide the results.
-  if @screen is :results and @inspected is none and down > 0 { return }
-  if @screen is :title | :results { @inspected = picture.scrolled(@focus(), down, rows) }
+pub fn App.focus(self) -> Row {
+  if @screen is :looking(row) { row } else { @race.player().run.skier.cell().row }
 }
 
-pub fn App.is_race_over(self) -> Bool { @screen is :results and @race.is_over() }
+// Moves a picture that's `rows` tall down the hill, or up if `down` is negative.
+pub fn App.look(edit self, down: picture.Scroll, rows: Size) {
+  proved require @screen is :title | :heat_results | :final_results | :looking(_)
+
+  @screen = :looking(picture.scrolled(@focus(), down, rows))
+}
+
+pub fn App.stop_looking(edit self) {
+  proved require @screen is :looking(_)
+
+  @screen = card_for(@race)
+}
 
 pub fn App.see_book(edit self, take book: Book?) {
   // **Nothing in the book changes the race.**
@@ -202,41 +221,41 @@ pub fn App.keep_receipt(edit self, receipt: Receipt) { @receipt = receipt }
 // Spills the same heap afresh, or the one with the next number.
 pub fn App.play_again(edit self, is_new_heap: Bool) {
   // A race is never thrown away before it's over.
-  claim (old @race).is_over() or identical(self, old self)
+  proved require @screen is :final_results | :looking(_) and @race.is_over()
   claim @race.contest.class == old @race.contest.class
 
-  if @is_race_over() {
-    heap = @race.contest.heap
-    self = App.new(if is_new_heap { heap +% 1 } else { heap }, @race.contest.class)
-  }
+  heap = @race.contest.heap
+  self = App.new(if is_new_heap { heap +% 1 } else { heap }, @race.contest.class)
 }
 
-// Opens the list of records from the title card or the final results, or goes back to that card.
-pub fn App.toggle_list(edit self) {
-  claim if (old self).is_mid_race() { identical(self, old self) }
+pub fn App.open_list(edit self) {
+  proved require @screen is :title | :final_results
 
-  if @screen is :list {
-    @screen = if @race.is_over() { :results } else { :title }
-    @wants_book = true
-  } else if (@screen is :title or @is_race_over()) and @inspected is none {
-    (@screen, @chosen, @wants_book) = (:list, 0, true)
-  }
+  (@screen, @chosen, @wants_book) = (:list, 0, true)
+}
+
+pub fn App.close_list(edit self) {
+  proved require @screen is :list
+
+  (@screen, @wants_book) = (card_for(@race), true)
 }
 
 fn App.listed_at(self, position: Int) -> Contest? {
   book = try @book
-  if @screen is :list and 0 <= position < book.records.size { book.recent(position) } else { none }
+  if 0 <= position < book.records.size { book.recent(position) } else { none }
 }
 
 // Moves up or down the list, stopping at the ends.
 pub fn App.choose_record(edit self, is_down: Bool) {
+  proved require @screen is :list
+
   position = @chosen + if is_down { 1 } else { -1 }
   if @listed_at(position) is not none { @chosen = position }
 }
 
 // Brings up the title card for the chosen record's heap and class.
 pub fn App.open_chosen(edit self) {
-  claim old @screen is :list or identical(self, old self)
+  proved require @screen is :list
 
   if @listed_at(@chosen) is some(contest) { self = App.new(contest.heap, contest.class) }
 }

@@ -1,6 +1,6 @@
 import tasks
-import ./app { App }
-import ./helpers/game { Game, Key, Stage, a_second_in, against_99, down, left, on_heap_3 }
+import ./app { App, Screen }
+import ./helpers/game { Game, MenuKey, Stage, a_second_in, against_99, down, left, on_heap_3 }
 import ./helpers/screen { class_on, totals_on, usual_totals }
 import ./helpers/terminal { Backlog, FakeScreen, Unread, drawn, type_into }
 import ./race { Class }
@@ -27,9 +27,13 @@ test "→ in two pieces doesn't call the coach, or cost the record" {
 
 test "on the title card, an arrow in two pieces doesn't act as a letter" {
   run_as_written()
-  (letter, class) = each(("D", Class.teaspoon), ("B", :tablespoon), ("A", :tablespoon))
+  (letter, class, screen) = each(
+    ("D", Class.teaspoon, Screen.title),
+    ("B", :tablespoon, :looking(9)),
+    ("A", :tablespoon, :looking(1)),
+  )
   var game = on_heap_3()
-  expect class_on(game.press_in_pieces(letter)) == class and game.app.screen == :title
+  expect class_on(game.press_in_pieces(letter)) == class and game.app.screen == screen
 }
 
 test "in a heat, an arrow in two pieces doesn't act as a letter" {
@@ -105,7 +109,7 @@ test "on any screen and with any gaps, an arrow in pieces and the next key do wh
   form: Form,
   direction: Direction,
   gaps: [KeyGap; 5],
-  next: Key,
+  next: MenuKey,
 ) {
   run_as_written()
   set_time_limit(120s)

@@ -151,14 +151,14 @@ test "the keys alone can give the same race as any coaching, in all three heats"
   set_time_limit(120s)
   var app = App.new(heap, class), twin = Race.new(heap, class)
   for heat in 1..=3 {
-    app.start_or_pause()
+    if heat == 1 { app.start_race() } else { app.start_next_heat() }
     app.toggle_coach()
     expect app.is_coach_steering()
     if heat > 1 { twin.start_next_heat() }
 
     while app.screen is :racing {
       match if twin.ticks % 15 == 0 { presses[twin.ticks / 15 % presses.size] } else { :nothing } {
-        :coach => app.toggle_coach()
+        :coach => if not app.race.player().run.is_finished() { app.toggle_coach() }
         :steer(key) => {
           app.steer(key)
           twin.steer(key)
@@ -257,8 +257,8 @@ test "from the coach's finish until the next title card, the panel says that the
   var game = against_99()
   saved = io.read(shelved().path)
   _ = game.press(" c")
-  while not game.app.is_race_over() {
-    if game.app.screen is :results {
+  while not game.app.race.is_over() {
+    if game.app.screen is :heat_results {
       expect coach_line(game.screen()) == coached_note and game.screen().contains("You    20.87  ")
       _ = game.press(" ")
     }
@@ -284,8 +284,8 @@ test "after a slip onto c, the panel says at once that there's no record, even i
 test "after c twice in the countdown, the panel has no warning and the record is set" {
   var game = against_99()
   _ = game.press(" cc")
-  while not game.app.is_race_over() {
-    expect coach_line(game.press(if game.app.screen is :results { " " } else { "" })) == ""
+  while not game.app.race.is_over() {
+    expect coach_line(game.press(if game.app.screen is :heat_results { " " } else { "" })) == ""
     for _ in 0..20 { game.app.tick() }
   }
 

@@ -16,7 +16,7 @@ pub fn play_heat(edit app: App) {
   // **Every heat ends.**
   claim terminates
   claim never panics except [race.out_of_ticks]
-  claim app.screen is :results and app.race.is_heat_over()
+  claim app.screen is :heat_results | :final_results and app.race.is_heat_over()
 
   loop {
     decreases (app.race.way_to_go(), app.race.hill.unrest())
@@ -30,6 +30,6 @@ pub fn play_heat(edit app: App) {
     }
 
     app.tick()
-    if app.screen is :results { return }
+    if app.screen is not :racing { return }
   }
 }

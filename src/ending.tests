@@ -6,7 +6,7 @@ Zigzagger is Player {
 
 test "a heat ends though the player never stops turning" with Player = Zigzagger {} {
   var app = App.new(3)
-  app.start_or_pause()
+  app.start_race()
   play_heat(edit app)
   expect app.race.entrants.all(entrant => entrant.run.verdicts.size == app.race.hill.gates.size)
 }

@@ -39,12 +39,12 @@ test "Space starts each of three heats, and no fourth" {
   }
 
   _ = game.press(" ")
-  expect game.app.race.is_over() and game.app.screen == :results
+  expect game.app.race.is_over() and game.app.screen == :final_results
 }
 
 test "the slope can be looked over between heats, and not during one" {
   var game = under_way()
-  expect game.press(up) == game.press("") and game.app.inspected is none
+  expect game.press(up) == game.press("") and game.app.screen == :racing
 
   results = game.finish_heat()
   expect game.press(down) == results
@@ -135,6 +135,14 @@ test "a rematch and a new heap keep the class" {
   }
 
   expect class_on(game.press(key)) == :ladle and is_same_race(game.app.race, Race.new(heap, :ladle))
+}
+
+test "during a look at the slope, r and n work only if the race is over" {
+  (stage, key) = (each(Stage.title, :results, :final_results), each("r", "n"))
+  var game = Game.at(stage)
+  looking = game.press(up)
+  screen = game.press(key)
+  expect if stage is :final_results { game.app.screen == :title } else { screen == looking }
 }
 
 test "the heap after the last one is heap 0" {

@@ -56,7 +56,7 @@ test "the blue gates can be seen on blue sugar in 16 colors" {
 test "nothing is drawn in the color that's behind it" (seed: u32, ticks: HeatTicks) {
   set_time_limit(120s)
   var app = App.new(seed)
-  app.start_or_pause()
+  app.start_race()
   for _ in 0..ticks { app.tick() }
   for palette in palettes { expect invisible_text(app, palette) == [] }
 }
@@ -84,7 +84,7 @@ test "with only 8 background colors, nothing is hidden from the title card to a 
       if part.text.contains("∴") and style.background is :blue { has_seen_heap = true }
     }
 
-    if game.app.screen is :results { break }
+    if game.app.screen is :heat_results { break }
     if game.app.screen is :title { _ = game.press(" c") }
     for _ in 0..5 { game.app.tick() }
   }

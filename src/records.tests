@@ -3,7 +3,7 @@ import file_details
 import io
 import ./book_file { shelved }
 import ./helpers/game {
-  Game, Key, ctrl_z, is_same_race, on_heap_3, right, shelve_records, shelved_total, up,
+  Game, MenuKey, ctrl_z, is_same_race, on_heap_3, right, shelve_records, shelved_total, up,
 }
 import ./helpers/screen { split_on, totals_on, usual_totals }
 import ./helpers/terminal { FakeScreen, type_into }
@@ -136,14 +136,14 @@ test "if the book's folder can't be written, the results say so and the game goe
 // Skis the rest of the race, and returns what the panel showed at each split of each heat.
 fn Game.splits_shown(edit self, line: Line) -> List<List<Text?>> {
   var heats = List.filled(3, List<Text?>()), shown: Text? = none
-  while not @app.is_race_over() {
+  while not @app.race.is_over() {
     if @app.screen is not :racing { expect split_on(@press(" ")) == shown }
     splits = @app.race.player().splits.size
     @follow(line)
     if @app.race.player().splits.size > splits {
       shown = split_on(@screen())
       heats[@app.race.heat - 1].push(shown)
-    } else if @app.race.ticks % 20 == 0 or @app.screen is :results {
+    } else if @app.race.ticks % 20 == 0 or @app.screen is not :racing {
       expect split_on(@screen()) == shown
     }
   }
@@ -207,7 +207,7 @@ test "looking at the list after a race leaves its last split up" {
 }
 
 test "no key before the start, and nothing in the book, changes the race" (
-  keys: [Key; 16],
+  keys: [MenuKey; 16],
   has_records: Bool,
 ) {
   set_time_limit(120s)

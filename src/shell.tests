@@ -37,7 +37,7 @@ fn check_trip(take twin: Game, before: Duration, away: Duration, behind: Str = "
   twin.app.pause()
 
   // The key that follows the trip does nothing, except on the title card.
-  if twin.app.is_title_card_up() { _ = twin.press(left) }
+  if twin.app.screen is :title { _ = twin.press(left) }
 
   type_into(edit game.app, [(before, ctrl_z + behind), (away + 500ms, left)], FakeScreen { away })
   expect Log.lines == ["suspended"]

@@ -32,7 +32,7 @@ test "the clock keeps real time, and a terminal that stalls costs none" {
 // Starts a heat on a terminal with no buffer, and quits a second after its stall.
 fn after_stall(start: Duration, stall: Duration) -> App {
   var app = App.new(1)
-  app.start_or_pause()
+  app.start_race()
   freeze = Freeze(start, start + stall, room: 0)
   type_into(edit app, [(start + stall + 999ms, "")], FakeScreen { freeze })
   app

@@ -17,15 +17,16 @@ pub const up = "\x1b[A"
 pub const down = "\x1b[B"
 pub const ctrl_z = "\x1a"
 
-pub table Key | sent: Str {
-  left        | "a"
-  right       | "d"
-  up          | "w"
-  down        | "s"
-  list        | "b"
-  enter       | "\r"
-  rematch     | "r"
-  new         | "n"
+// The keys that do something outside a heat, apart from Space.
+pub table MenuKey | sent: Str {
+  left            | "a"
+  right           | "d"
+  up              | "w"
+  down            | "s"
+  list            | "b"
+  enter           | "\r"
+  rematch         | "r"
+  new             | "n"
 }
 
 pub data Game { app: App, session: ui.Session }
@@ -93,7 +94,7 @@ pub fn Game.follow(edit self, line: Line) {
 
 // Skis the rest of the race, and returns the final results.
 pub fn Game.ski(edit self, line: Line) -> Text {
-  while not @app.is_race_over() {
+  while not @app.race.is_over() {
     if @app.screen is not :racing { _ = @press(" ") }
     @follow(line)
   }
@@ -131,7 +132,7 @@ pub fn Game.at(stage: Stage) -> Game {
 
   if stage is :paused { _ = game.press(" ") }
   if stage is :looking_after { _ = game.press(up) }
-  while stage is :final_results and not game.app.is_race_over() {
+  while stage is :final_results and not game.app.race.is_over() {
     _ = game.press(" ")
     _ = game.finish_heat()
   }
