@@ -1,7 +1,6 @@
 // What each key does on each screen, and the line that tells the player.
 import extra/term_ui as ui
 import ./app { App, Screen }
-import ./stalls { Stalls }
 
 const scroll_rows = 4
 
@@ -92,11 +91,7 @@ pub table help(screen: Screen) -> Str {
 // Handles the keys of the screen that's up.
 pub fn handle(edit app: App, picture_rows: Size) {
   for key in Key.all {
-    if not key.is_pressed() { continue }
-    press(edit app, key, picture_rows)
-
-    // The player may have paused because the screen has just frozen.
-    if key is :space { Stalls.set_probe(app.screen is :paused) }
+    if key.is_pressed() { press(edit app, key, picture_rows) }
   }
 }
 

@@ -1,9 +1,17 @@
-// Tells the view whether the terminal is taking output. The event loop doesn't: it waits half a
-// second for one that has stopped, and then lets the ticks and the keys go on unseen.
+// Pauses the race when the terminal stalls. The event loop doesn't: it waits half a second for one
+// that has stopped taking output, and then lets the ticks and the keys go on unseen.
+//
+// A stall is noticed in two ways, and it takes both:
+// - A timer notices a late tick, whatever held it up. That may be several slow draws, a busy
+//   machine or a stopped process, in which no one draw takes long. But it can't tell when the stall
+//   ends, and there are no ticks in a pause.
+// - `Watch` times each draw, so it knows for how long the screen stays frozen, even in a pause.
 import screen_io { ScreenIo }
+import extra/term_ui as ui
+import ./app { App }
 
 // Being held up for this long is a stall. It has to be less than the event loop's wait.
-pub const longest_stall = 400ms
+const longest_stall = 400ms
 
 // Keys that were pressed during a stall may be read this long after it.
 const time_to_wake = 300ms
@@ -13,6 +21,25 @@ const time_to_wake = 300ms
 // already. It goes in pieces the size of a small frame, so a slow terminal doesn't seem stalled.
 const filler: Text = "\x1b[?1000l".repeat(128)
 const filler_pieces = 32
+
+// **A race that a stall has paused stays paused until Space is pressed on a terminal that's
+// awake.** `show` draws the screen and handles its keys. The caller ticks the race afterward.
+pub fn guard(edit app: App, show: fn(edit App)) {
+  // This also undoes a Space that was pressed on a frozen screen, before it leads to a frame or a
+  // tick.
+  if Stalls.is_stalled() { app.pause() }
+
+  // The player may pause because the screen has just frozen, and only a probe would show that.
+  before = app.screen
+  show(edit app)
+  if app.screen != before { Stalls.set_probe(app.screen is :paused) }
+
+  // Each tick renames this timer, which restarts it.
+  if app.screen is :racing and ui.after("stall {app.race.ticks}", longest_stall) {
+    Stalls.note_stall()
+    app.pause()
+  }
+}
 
 pub type Watch {
   drawing_since: MonotonicTime? = none,

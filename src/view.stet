@@ -11,7 +11,7 @@ import ./keys
 import ./picture
 import ./run { tick_time }
 import ./scoreboard
-import ./stalls { Stalls, longest_stall }
+import ./stalls { Stalls }
 
 const tick = 10ms * tick_time
 
@@ -40,26 +40,18 @@ fn show(edit app: App, file: BookFile?, palette: ColorSupport) {
   claim never uses App.new except [App.play_again, App.choose_class, App.open_chosen]
 
   keep_book(edit app, file)
-
-  // This undoes a Space that was pressed on a frozen screen, before it leads to a frame or a tick.
-  if Stalls.is_stalled() { app.pause() }
-
   keys.handle_leaving(edit app)
   ui.with_size((columns, rows) => {
     if columns < min_columns or rows < min_rows {
       app.pause()
       ui.text("Make the terminal at least {min_columns} by {min_rows}, or press q to quit.")
     } else {
-      ui.canvas((edit frame) => draw(edit frame, app, palette))
-      keys.handle(edit app, picture_rows: rows - 1)
+      stalls.guard(edit app, (edit guarded) => {
+        ui.canvas((edit frame) => draw(edit frame, guarded, palette))
+        keys.handle(edit guarded, picture_rows: rows - 1)
+      })
     }
   })
-
-  // Each tick renames the first of these timers, which restarts it.
-  if app.screen is :racing and ui.after("stall {app.race.ticks}", longest_stall) {
-    Stalls.note_stall()
-    app.pause()
-  }
 
   if app.screen is :racing and ui.every("tick", tick) { app.tick() }
 }
