@@ -76,7 +76,8 @@ test "each look moves the picture four rows, or to its end" (
   }
 
   // With the bowl and the floor, the hill has 155 lines. The help takes one of the screen's.
-  whole = hill_lines(picture.draw(game.app.race, 0, 155, has_started: is_after_heat).text())
+  hill = picture.draw(game.app.race, 0, 155, has_started: is_after_heat, palette: :true_color)
+  whole = hill_lines(hill.text())
   visible = min(rows - 1, 155)
   var top = if is_after_heat { 155 - visible } else { 0 }
   for i, wants_up in ups {

@@ -233,14 +233,9 @@ fn draw_countdown(edit frame: Frame, hill: Hill, top: PictureRow, run: Run) {
   write_on(edit frame, hill, top, x, row + 1, "{run.seconds_to_start()}", red)
 }
 
-// Draws that many rows of the hill, with the row `focus` in view.
-pub fn draw(
-  race: Race,
-  focus: Row,
-  rows: Size,
-  has_started: Bool = true,
-  palette: ColorSupport = :true_color,
-) -> Frame {
+// Draws that many rows of the hill, with the row `focus` in view. The countdown shows only once the
+// race has started.
+pub fn draw(race: Race, focus: Row, rows: Size, has_started: Bool, palette: ColorSupport) -> Frame {
   var frame = Frame.new((columns, rows))
   top = top_row(focus, rows)
   for line in 0..rows { draw_row(edit frame, race.hill, top + line, line, palette) }

@@ -3,10 +3,14 @@ import ./race { Keys, Line }
 import ./skier { Skier, Steer }
 import ./slope { Slope, cell_count }
 
-fn whole_hill(race: Race) -> Text { draw(race, 0, length + floor_rows - first_row).text() }
+fn text_of(race: Race, focus: Row, rows: Size) -> Text {
+  draw(race, focus, rows, has_started: true, palette: :true_color).text()
+}
+
+pub fn whole_hill(race: Race) -> Text { text_of(race, 0, length + floor_rows - first_row) }
 
 test "the start shows the bowl, the skiers and the first gate" {
-  text = draw(Race.new(1), 1, 22).text()
+  text = text_of(Race.new(1), 1, 22)
   expect text.contains("S U G A R") and text.contains("┃╌╌╌╌╌╌╌╌┃")
   expect ["|P|", "|@|", "|C|", "|M|"].all(skier => text.contains(skier))
   expect text.lines()[4].contains("3")  // The countdown.
@@ -22,8 +26,7 @@ test "a heat shows slides, and leaves tracks, verdicts and buried gates" {
   while not race.is_heat_over() {
     race.tick()
     if race.player().run.skier.is_riding() {
-      saw_slide =
-        saw_slide or draw(race, race.player().run.skier.cell().row, 22).text().contains("▒▒")
+      saw_slide = saw_slide or text_of(race, race.player().run.skier.cell().row, 22).contains("▒▒")
     }
   }
 
@@ -67,7 +70,7 @@ test "a gate's toothpicks enclose just the cells that pass it, however deep it's
 
 // Three rows of the picture, of which the middle one has that row of the slope.
 fn lines_around(race: Race, row: Int) -> List<Text> {
-  draw(race, row, 3).text().split('\n').map(line => copy line)
+  text_of(race, row, 3).split('\n').map(line => copy line)
 }
 
 test "the player is penalized just when the picture shows them outside the toothpicks" {
@@ -203,7 +206,7 @@ test "every loose heap can be seen, and so can every track that isn't under one"
 
 test "the marks on steep sugar are white only in 16 colors" {
   palette = each(ColorSupport.all)
-  runs = draw(Race.new(3), 0, 19, palette: palette).runs().flat_map(line => line)
+  runs = draw(Race.new(3), 0, 19, has_started: true, palette: palette).runs().flat_map(line => line)
   marks = runs.filter(part => part.text.contains("·"))
   color = if palette is :ansi16 { white } else { shadow }
   expect marks.size > 0 and marks.all(part => part.style.color == color)

@@ -5,22 +5,24 @@ import ./view
 with view
 
 test "it counts down, and then shows the gates, the times and the grains" {
-  var race = Race.new(1)
-  expect draw(race, 19).text().contains("Start in 3")
+  var app = App.new(1)
+  app.start_race()
+  expect draw(app, 19).text().contains("Start in 3")
 
-  while not race.is_heat_over() { race.tick() }
-  (text, score) = (draw(race, 19).text(), race.player().run.score())
+  while app.screen is :racing { app.tick() }
+  (text, score) = (draw(app, 19).text(), app.race.player().run.score())
   expect text.count("✗") == score.misses and text.contains(score_text(score).trim())
-  expect text.contains(race.hill.slope.piles.sum().with_commas())
+  expect text.contains(app.race.hill.slope.piles.sum().with_commas())
 }
 
 test "it gives each skier their own time, and each gate the player's verdict" {
-  var race = Race.new(3)
-  while not race.is_heat_over() { race.tick() }
-  race.start_next_heat()
-  while race.player().run.verdicts.size < 6 { race.tick() }
+  var app = App.new(3)
+  app.start_race()
+  while app.screen is :racing { app.tick() }
+  app.start_next_heat()
+  while app.race.player().run.verdicts.size < 6 { app.tick() }
 
-  text = draw(race, 19).text()
+  (race, text) = (app.race, draw(app, 19).text())
   lines = text.lines()
   expect lines[3] == "Heat 2 of 3"
   for i, entrant in race.entrants {
@@ -43,7 +45,9 @@ test "it gives each skier their own time, and each gate the player's verdict" {
 
 test "a split is green if it's ahead, red if it's behind, and otherwise plain" {
   (gap, text, color) = each((-205, "-2.05", green), (1, "+0.01", red), (0, "Split 0.00", :usual))
-  parts = draw(Race.new(1), 19, gap).runs()[7]
+  var frame = Frame.new((columns, 19))
+  draw_split(edit frame, gap)
+  parts = frame.runs()[7]
   expect parts.any(part => part.text.trim() == text and part.style.color == color)
 }
 

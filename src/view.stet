@@ -83,23 +83,11 @@ fn card(app: App, picture_rows: Size) -> Card? {
 fn draw(edit frame: Frame, app: App, palette: ColorSupport) {
   if frame.columns < min_columns or frame.rows < min_rows { panic("the canvas fills the terminal") }
 
-  left = (frame.columns - min_columns) / 2
-  var hill = picture.draw(app.race, app.focus(), frame.rows - 1, app.has_started(), palette)
-  if card(app, hill.rows) is some(shown) { shown.draw(edit hill) }
+  // The last row is for the line of keys.
+  (left, rows) = ((frame.columns - min_columns) / 2, frame.rows - 1)
+  var hill = picture.draw(app.race, app.focus(), rows, app.has_started(), palette)
+  if card(app, rows) is some(shown) { shown.draw(edit hill) }
   frame.put_frame(left, 0, hill)
-  frame.put_frame(
-    left + picture.columns + 1,
-    0,
-    scoreboard.draw(
-      app.race,
-      frame.rows - 1,
-      app.gap(),
-      app.has_started(),
-      app.is_coach_steering(),
-      app.is_coached,
-    ),
-  )
-  frame.put(left + 1, frame.rows - 1, keys.help(app.screen), Style {
-    bold: app.screen is not :racing,
-  })
+  frame.put_frame(left + picture.columns + 1, 0, scoreboard.draw(app, rows))
+  frame.put(left + 1, rows, keys.help(app.screen), Style { bold: app.screen is not :racing })
 }

@@ -7,7 +7,7 @@ import extra/term_ui as ui
 import extra/tui { Frame }
 import ../app { App }
 import ../book_file { shelved }
-import ../picture
+import ../picture { whole_hill }
 import ../race { Contest, Line, Race }
 import ../view
 
@@ -189,6 +189,6 @@ pub fn shelved_total(heap: u32) -> Int? {
 pub fn is_same_race(race: Race, other: Race) -> Bool {
   (race.heat, race.ticks) == (other.heat, other.ticks)
     and race.hill.slope.piles == other.hill.slope.piles
-    and picture.draw(race, 0, 155).text() == picture.draw(other, 0, 155).text()
+    and whole_hill(race) == whole_hill(other)
     and race.entrants == other.entrants
 }
