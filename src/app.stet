@@ -27,7 +27,7 @@ pub type App {
   pub readonly wants_book: Bool = true,
   // The record that stood when heat 1 started.
   to_beat: Record? = none,
-  // What came of saving the race, once it's over.
+  // What came of saving the race, once it's over. A coached race isn't saved, and has none.
   pub readonly receipt: Receipt? = none,
   // The position in the list of records that the player has moved to.
   pub readonly chosen: Size = 0,

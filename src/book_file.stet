@@ -37,7 +37,7 @@ pub fn read(file: BookFile?) -> Book? {
   book.decode(saved)
 }
 
-pub type Receipt = entered(Outcome) | unreadable | not_saved | coached
+pub type Receipt = entered(Outcome) | unreadable | not_saved
 
 // The screen is frozen during a save, so a game that's stuck in its own mustn't hold this one up
 // for ever.

@@ -1,5 +1,6 @@
 // The cards that lie over the hill when nobody is skiing: the rules, the results and the records.
 import extra/tui { Frame, Style }
+import ./app { App }
 import ./book { Book }
 import ./book_file { Receipt }
 import ./picture
@@ -68,18 +69,7 @@ expect announce([:you]) == "You win the Sugar Bowl!"
 expect announce([:clove]) == "Clove wins the Sugar Bowl"
 expect announce([:pip, :you]) == "A dead heat: Pip and You"
 
-fn receipt_line(receipt: Receipt) -> Text {
-  match receipt {
-    :entered(:first_record) => "First record"
-    :entered(:new_record(by)) => "New record by {seconds(by)}"
-    :entered(:record_stands(at)) => "Record stands at {seconds(at)}"
-    :unreadable => unreadable
-    :not_saved => "Record not saved"
-    :coached => "No record, since the coach steered"
-  }
-}
-
-pub fn results(race: Race, receipt: Receipt? = none) -> Card {
+pub fn results(race: Race) -> Card {
   // **The lowest combined time wins,** on the screen too.
   claim if race.is_over() { result.title == announce(race.winners()) }
 
@@ -98,8 +88,30 @@ pub fn results(race: Race, receipt: Receipt? = none) -> Card {
   buried = race.hill.gates.count(gate => gate.is_buried)
   fallen = race.hill.slope.off_table.with_commas()
   lines.append(["", "{buried.with_noun("gate", "gates")} buried, {fallen} grains off the table."])
-  if receipt is some(given) { lines.append(["", receipt_line(given)]) }
   Card { title: headline(race), lines }
+}
+
+fn receipt_line(receipt: Receipt) -> Text {
+  match receipt {
+    :entered(:first_record) => "First record"
+    :entered(:new_record(by)) => "New record by {seconds(by)}"
+    :entered(:record_stands(at)) => "Record stands at {seconds(at)}"
+    :unreadable => unreadable
+    :not_saved => "Record not saved"
+  }
+}
+
+// The results, and what came of the race in the book.
+pub fn final_results(app: App) -> Card {
+  claim if app.race.is_over() { result.title == announce(app.race.winners()) }
+
+  var card = results(app.race)
+  if app.is_coached {
+    card.lines.append(["", "No record, since the coach steered"])
+  }
+
+  if app.receipt is some(receipt) { card.lines.append(["", receipt_line(receipt)]) }
+  card
 }
 
 table ordinal(place: Size) -> Str {

@@ -59,14 +59,14 @@ fn show(edit app: App, file: BookFile?, palette: ColorSupport) {
 // Reads or saves the book if the last event called for it. This comes before any drawing or key, so
 // the final results can't be seen or left until the race has been saved.
 fn keep_book(edit app: App, file: BookFile?) {
-  claim if app.race.is_over() { app.receipt is not none }
+  claim if app.race.is_over() and not app.is_coached { app.receipt is not none }
 
   // **A record is a whole race that the player skied.**
   claim if app.is_coached { book_file.save never called }
 
   if app.wants_book { app.see_book(book_file.read(file)) }
-  if app.receipt is none and app.race.is_over() {
-    app.keep_receipt(if app.is_coached { :coached } else { book_file.save(file, app.race) })
+  if app.receipt is none and not app.is_coached and app.race.is_over() {
+    app.keep_receipt(book_file.save(file, app.race))
   }
 }
 
@@ -75,7 +75,8 @@ fn card(app: App, picture_rows: Size) -> Card? {
     :title => cards.welcome(app.race.contest, app.book)
     :racing | :paused => none  // A card would hide the next gate until the race went on.
     :looking(_) => none
-    :heat_results | :final_results => cards.results(app.race, app.receipt)
+    :heat_results => cards.results(app.race)
+    :final_results => cards.final_results(app)
     :list => cards.list(app.book, app.chosen, picture_rows)
   }
 }
