@@ -60,7 +60,7 @@ pub fn Hill.spill(edit rng: Rng) -> Hill { Hill(heap.spill(edit rng), gates.plan
 
 pub fn Hill.mark(self, cell: Cell) -> Mark { @marks[cell.index()] }
 
-fn Mark.is_moving(self) -> Bool { self is :sliding | :settling }
+pub fn Mark.is_moving(self) -> Bool { self is :sliding | :settling }
 
 pub fn Hill.is_still(self) -> Bool {
   claim if result { @slope.is_at_rest() }

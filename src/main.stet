@@ -30,12 +30,12 @@ claim never uses book_file.save except [view.keep_book]
 
 // Ski three heats down a heap of spilled sugar.
 data Options {
-  seed: u32?,       // the number of the heap to ski, or a random one if it's left out
+  heap: u32?,       // the number of the heap to ski, or a random one if it's left out
   book: cli.File?,  // keep the records in this file, and not in the usual one
 }
 
 Options is cli.Cli {
-  seed as "HEAP"
+  heap as "HEAP"
   book as "--book FILE"
 }
 
@@ -58,7 +58,7 @@ fn run_on_screen(edit app: App, file: BookFile?) -> ui.Ending {
 
 fn main() -> u8 {
   options = cli.read<Options>("sugar") catch e { return cli.report(e) }
-  var app = App.new(options.seed else u32(Random.below(random_heaps)))
+  var app = App.new(options.heap else u32(Random.below(random_heaps)))
   ending = run_on_screen(edit app, book_file.locate(options.book)) catch e {
     return io.report(1, "sugar: can't use the terminal: {e}")
   }

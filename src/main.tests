@@ -59,7 +59,7 @@ test "it spills the heap that's asked for" {
   expect main() == 0 and Stdout.out.contains("Heap {heap}")
 }
 
-test "a seed that's out of range is refused" {
+test "a heap's number that's out of range is refused" {
   Env.arguments = [each("-1", "4294967296", "sweet")]
   expect main() == 2
 }

@@ -53,9 +53,9 @@ test "the blue gates can be seen on blue sugar in 16 colors" {
   expect invisible_text(App.new(3), :ansi16) == []
 }
 
-test "nothing is drawn in the color that's behind it" (seed: u32, ticks: HeatTicks) {
+test "nothing is drawn in the color that's behind it" (heap: u32, ticks: HeatTicks) {
   set_time_limit(120s)
-  var app = App.new(seed)
+  var app = App.new(heap)
   app.start_race()
   for _ in 0..ticks { app.tick() }
   for palette in palettes { expect invisible_text(app, palette) == [] }

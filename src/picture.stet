@@ -90,16 +90,22 @@ fn ground(hill: Hill, cell: Cell) -> Color {
   }
 }
 
+// The grains that a cell has to have gained or lost since the spill, for that to show.
+const small_heap = 3
+const large_heap = 5
+const scoured_depth = 5
+
 fn texture(hill: Hill, cell: Cell) -> Str {
   gain = hill.slope.gain(cell)
   match hill.mark(cell) {
     :sliding => "▒▒"
     :settling => "░░"
     // A loose heap slows a skier, so it covers a track.
-    _ if gain >= 5 => "∴∴"
-    _ if gain >= 3 => "∴ "
+    _ if gain >= large_heap => "∴∴"
+    _ if gain >= small_heap => "∴ "
     :track(heading) => track(heading)
-    :bare if gain <= -5 => "‿ "
+    :bare if gain <= -scoured_depth => "‿ "
+    // Only the pile straight below counts here, though a pile can topple toward any neighbor.
     :bare if hill.slope.drop(cell, 0, 1) >= allowed_step => "· "
     :bare => "  "
   }
@@ -110,7 +116,7 @@ fn texture(hill: Hill, cell: Cell) -> Str {
 const first_blue_shade = 5
 
 fn texture_color(hill: Hill, cell: Cell, palette: ColorSupport) -> Color {
-  if hill.mark(cell) is :sliding | :settling { return white }
+  if hill.mark(cell).is_moving() { return white }
   if palette is :ansi16 and shade_of(hill, cell) >= first_blue_shade { white } else { shadow }
 }
 

@@ -36,6 +36,12 @@ const level_speed = 250
 const speed_per_drop = 26
 const drag_per_loose_grain = 22
 
+// In each tick, the gap between a skier's speed and that one shrinks by one part in this many.
+const inertia = 8
+
+const ride_gained_per_tick = 45
+const ride_lost_per_tick = 20
+
 const percent_kept_in_turn = 95
 const speed_per_sprayed_grain = 60
 
@@ -121,8 +127,13 @@ pub fn Skier.glide(edit self, slope: Slope, is_carried: Bool) {
   // **No skier gets stuck,** and none jumps a row, where a gate might be.
   claim old @y < @y < old @y + cell_units
 
-  @speed += (@settled_speed(slope) - @speed) / 8
-  @ride = if is_carried { min(@ride + 45, max_ride) } else { max(@ride - 20, 0) }
+  @speed += (@settled_speed(slope) - @speed) / inertia
+  @ride = if is_carried {
+    min(@ride + ride_gained_per_tick, max_ride)
+  } else {
+    max(@ride - ride_lost_per_tick, 0)
+  }
+
   (across, down) = @stride(@heading)
   @x = (@x + across).clamp(0, width * cell_units - 1)  // The walls.
   @y += down
