@@ -1,5 +1,9 @@
 // The proof that every heat ends. The game doesn't call this, since view.stet is driven by the
-// terminal, but it makes the same calls.
+// terminal.
+//
+// This steers and ticks as the game does. The game also calls the coach and pauses, which this
+// leaves out. App claims that neither changes the race, and the proof holds from any point in a
+// heat, whether or not the coach has the skis.
 import ./app { App }
 import ./race
 import ./skier { Steer }

@@ -337,7 +337,6 @@ pub fn Race.start_next_heat(edit self) {
 // Skiers with the same total share a place.
 pub fn Race.place(self, entrant: Entrant) -> Size {
   // **The lowest combined time wins.**
-  claim (result == 1) == every other in @entrants { combined_time(entrant) <= combined_time(other) }
   claim result == 1 + @entrants.count(other => combined_time(other) < combined_time(entrant))
 
   1 + @entrants.count(other => other.total() < entrant.total())

@@ -54,7 +54,8 @@ pub type Slope {
   // **Nothing is smoothed over.** Any code that changes a pile has to account for it by a move.
   claim leads_to(@spilled, @history, @piles)
 
-  // `shed` is a part of toppling, and main.stet limits who calls it.
+  // **A pile topples only when it's too steep.** `shed` is a part of toppling, and main.stet limits
+  // who calls it.
   claim every method except [push, shed] { has_only_toppled(old self, self) }
   claim every method except [push] { @pushes() == (old self).pushes() }
 
@@ -241,11 +242,6 @@ pub fn Slope.is_at_rest(self) -> Bool {
 // Moves every slide on by one cell, and returns the piles that toppled. A pile that this makes too
 // steep waits for the next call, so that a slide spreads at a pace that a skier can ride.
 pub fn Slope.slide(edit self) -> List<Cell> {
-  // **A pile topples only when it's too steep.**
-  claim every cell: Cell {
-    if @height(cell) < (old self).height(cell) { stands_too_high(old @piles, cell) }
-  }
-
   // Every pile that got lower is returned, so that it's drawn sliding and can carry a skier.
   claim every cell in result { stands_too_high(old @piles, cell) }
   claim every cell: Cell {
