@@ -37,7 +37,7 @@ These are the ones that neither SPEC.md nor README.md gives.
 
 ### The terminal
 - **Pausing.** A heat pauses, even in its countdown or after the player's finish, for Space, Ctrl-Z, a terminal that's too small, or a stall that holds a tick up for 0.4 seconds. During a stall and for 0.3 seconds after it, Space doesn't carry on, and a heat that it starts is paused. A pause by Space is followed by 32 KB that draw nothing, to find out whether the terminal has frozen, and nothing is sent later in a pause.
-- **Looking over the slope.** `b`, ← and → do nothing during a look.
+- **Looking over the slope.** During a look, `b`, ← and → do nothing, while `r` and `n` still work if the race is over.
 - **Arrows.** One that arrives in pieces acts as its last piece comes. For a little over a second after Esc and `[` or `O`, which is also how Alt-[ and Alt-O are sent, a capital or `a` to `d` is taken for the end of such a key.
 - **Colors.** Every skier has a solid badge in their own color. In 16 colors, `∴`, `‿`, `·` and tracks are white on steep sugar and blue on gentle sugar, so that they show even where bright backgrounds are plain.
 
